@@ -1,0 +1,75 @@
+// How events are written, on the command line and in listings.
+import ./events { Action, Event, Name, Shot, Side }
+
+pub table Mistake | message: Str {
+  side            | "an event begins with home or away"
+  name            | "a name can't hold spaces or control characters"
+  lineup          | "expected: lineup, and five different names"
+  substitution    | "expected: sub ENTERING for LEAVING"
+  shot            | "expected: made NAME 1|2|3 [assist NAME], or missed NAME 1|2|3"
+  assist          | "only a teammate can assist, and not on a free throw"
+  play            | "expected: lineup, sub, made, missed, or rebound|steal|block|turnover|foul NAME"
+}
+
+pub fn parse_event(words: [Str]) -> Event {
+  first = words.first() else fail Mistake.side
+  side = Side.from_name(first) else fail Mistake.side
+  match words[1..] {
+    ["lineup", ..] => {
+      five = events.five_of(words[2..].map(word => parse_name(word))) else fail Mistake.lineup
+      :lineup(side, five)
+    }
+    ["sub", entering, "for", leaving] =>
+      :substitution(side, parse_name(entering), parse_name(leaving))
+    ["sub", ..] => fail Mistake.substitution
+    ["made", player, points] => :play(side, parse_name(player), :made(parse_shot(points), none))
+    ["made", player, points, "assist", passer] => {
+      shot = parse_shot(points)
+      if shot is :free_throw or passer == player { fail Mistake.assist }
+      :play(side, parse_name(player), :made(shot, parse_name(passer)))
+    }
+    ["missed", player, points] => :play(side, parse_name(player), :missed(parse_shot(points)))
+    ["made", ..] | ["missed", ..] => fail Mistake.shot
+    [verb, player] => :play(side, parse_name(player), parse_simple_action(verb))
+    else => fail Mistake.play
+  }
+}
+
+fn parse_name(word: Str) -> Name { Name.of(word) else fail Mistake.name }
+
+fn parse_shot(word: Str) -> Shot {
+  Shot.all.first_where(shot => "{shot.points}" == word) else fail Mistake.shot
+}
+
+fn parse_simple_action(verb: Str) -> Action {
+  match verb {
+    "rebound" => :rebound
+    "steal" => :steal
+    "block" => :block
+    "turnover" => :turnover
+    "foul" => :foul
+    else => fail Mistake.play
+  }
+}
+
+// Writes an event as `parse_event` reads it.
+pub fn event_text(event: Event) -> Text {
+  match event {
+    :lineup(side, five) => "{side.name} lineup {five.join(" ")}"
+    :substitution(side, entering, leaving) => "{side.name} sub {entering} for {leaving}"
+    :play(side, player, action) => "{side.name} {play_text(player, action)}"
+  }
+}
+
+fn play_text(player: Name, action: Action) -> Text {
+  match action {
+    :made(shot, some(passer)) => "made {player} {shot.points} assist {passer}"
+    :made(shot, none) => "made {player} {shot.points}"
+    :missed(shot) => "missed {player} {shot.points}"
+    :rebound => "rebound {player}"
+    :steal => "steal {player}"
+    :block => "block {player}"
+    :turnover => "turnover {player}"
+    :foul => "foul {player}"
+  }
+}

@@ -1,0 +1,44 @@
+fn parsed(line: Str) -> Event { parse_event(line.words().list()) }
+
+test "each kind of event is listed as it was typed" {
+  line = each(
+    "home lineup Ann Bea Cy Di Eve",
+    "away sub 00 for 0",
+    "home made Ann 1",
+    "home made Ann 3 assist José",
+    "away missed for 2",
+    "home rebound Ann",
+    "home steal Ann",
+    "home block Ann",
+    "home turnover Ann",
+    "home foul Ann",
+  )
+  expect event_text(parsed(line)) == line
+}
+
+test "the entering player comes first, and so does the shooter" {
+  expect parsed("away sub Fay for Ann") == :substitution(:away, entering: "Fay", leaving: "Ann")
+  expect parsed("home made Ann 3 assist Bea") == :play(:home, "Ann", :made(:three, "Bea"))
+}
+
+test "the same five in any order are one lineup" {
+  expect parsed("home lineup e c a d b") == parsed("home lineup a b c d e")
+}
+
+test "mistakes are named" {
+  expect parsed("") fails Mistake.side
+  expect parsed("visitors foul Ann") fails Mistake.side
+  expect parsed("home") fails Mistake.play
+  expect parsed("home dunk Ann") fails Mistake.play
+  expect parsed("home foul Ann Bea") fails Mistake.play
+  expect parsed("home foul A\u{1b}nn") fails Mistake.name
+  expect parsed("home foul A\u{a0}nn") fails Mistake.name
+  expect parsed("home lineup a b c d") fails Mistake.lineup
+  expect parsed("home lineup a b c d e f") fails Mistake.lineup
+  expect parsed("home lineup a b c d a") fails Mistake.lineup
+  expect parsed("home sub Fay Ann") fails Mistake.substitution
+  expect parsed("home made Ann 4") fails Mistake.shot
+  expect parsed("home missed Ann 2 assist Bea") fails Mistake.shot
+  expect parsed("home made Ann 2 assist Ann") fails Mistake.assist
+  expect parsed("home made Ann 1 assist Bea") fails Mistake.assist
+}
