@@ -1,0 +1,90 @@
+// The statistics, and what each event is worth to each player and lineup. The code in views.stet is
+// proved against `credit`, and shares none of it.
+import ./court { Court }
+import ./events { Action, Event, Five, Name, Side }
+
+// Whose totals a row of a view holds.
+pub type Subject = player(side: Side, name: Name) | lineup(side: Side, five: Five)
+
+// `scored` and `allowed` are each team's points while the subject was on the court.
+pub type Stat =
+  | points
+  | field_goals_made
+  | field_goals_tried
+  | threes_made
+  | threes_tried
+  | free_throws_made
+  | free_throws_tried
+  | rebounds
+  | assists
+  | steals
+  | blocks
+  | turnovers
+  | fouls
+  | scored
+  | allowed
+
+// How much an event adds to one total, when `court` is playing.
+pub spec fn credit(court: Court, event: Event, subject: Subject, stat: Stat) -> Int {
+  :play(side, player, action) = event else return 0
+  match stat {
+    :scored => if is_playing_for(side, court, subject) { worth(action, :points) } else { 0 }
+    :allowed => if is_playing_for(side.opponent, court, subject) {
+      worth(action, :points)
+    } else {
+      0
+    }
+    :assists => Int(action is :made(_, some(passer)) and answers_for(side, passer, court, subject))
+    else => if answers_for(side, player, court, subject) { worth(action, stat) } else { 0 }
+  }
+}
+
+pub spec fn is_playing_for(team: Side, court: Court, subject: Subject) -> Bool {
+  match subject {
+    :player(side, name) => side == team and court.has(side, name)
+    :lineup(side, five) => side == team and court.five(side) == five
+  }
+}
+
+// A player's own play counts for them, and for their side's lineup.
+pub spec fn answers_for(team: Side, player: Name, court: Court, subject: Subject) -> Bool {
+  match subject {
+    :player(side, name) => side == team and name == player
+    :lineup(_, _) => is_playing_for(team, court, subject)
+  }
+}
+
+// What an action adds to the totals of whoever made it.
+pub spec fn worth(action: Action, stat: Stat) -> Int {
+  match stat {
+    :points => if action is :made(shot, _) { shot.points } else { 0 }
+    :field_goals_made => Int(action is :made(:two | :three, _))
+    :field_goals_tried => Int(action is :made(:two | :three, _) | :missed(:two | :three))
+    :threes_made => Int(action is :made(:three, _))
+    :threes_tried => Int(action is :made(:three, _) | :missed(:three))
+    :free_throws_made => Int(action is :made(:free_throw, _))
+    :free_throws_tried => Int(action is :made(:free_throw, _) | :missed(:free_throw))
+    :rebounds => Int(action is :rebound)
+    :steals => Int(action is :steal)
+    :blocks => Int(action is :block)
+    :turnovers => Int(action is :turnover)
+    :fouls => Int(action is :foul)
+    :assists | :scored | :allowed => 0
+  }
+}
+
+// No total of anyone's on the bench, or of any other lineup, is touched by an event that's allowed.
+pub proof fn the_bench_gets_nothing(on: Court, event: Event, subject: Subject, stat: Stat) {
+  require court.allows(on, event)
+  require not is_playing_for(:home, on, subject), not is_playing_for(:away, on, subject)
+  claim credit(on, event, subject, stat) == 0
+}
+
+// Whatever one lineup scores, the lineup that it's facing allows.
+pub proof fn every_point_is_allowed(on: Court, event: Event, side: Side) {
+  require court.allows(on, event), event is :play(_, _, _)
+  claim on.five(side) is some(ours)
+    and on.five(side.opponent) is some(theirs)
+    and credit(on, event, :lineup(side, ours), :scored)
+      == credit(on, event, :lineup(side.opponent, theirs), :allowed)
+}
