@@ -1,5 +1,4 @@
 // What a scorekeeper records.
-import bytes { Bytes }
 
 pub table Side | opponent: Side {
   home         | :away
@@ -39,4 +38,7 @@ pub type Event =
   | substitution(side: Side, entering: Name, leaving: Name)
   | play(side: Side, player: Name, action: Action)
 
-pub Event is Bytes
+// An event keeps its id for good, wherever it stands in the game, and no id is used twice.
+pub type Id = Int where it >= 1
+
+pub data Entry { id: Id, event: Event }

@@ -1,0 +1,132 @@
+// Keeps the views in step with a game's events.
+import ./court { Court, Fault, allows }
+import ./events { Entry }
+import ./stats { Stat, Subject, credit }
+import ./views { Direction, Views }
+
+// All that's needed to record a game's next event without reading its earlier ones.
+pub data BoxScore { court: Court = Court {}, views: Views = Views() }
+
+// The first event that couldn't have happened.
+pub data Illegal { entry: Entry, fault: Fault }
+
+// The court after these entries, if `start` was playing before them.
+pub spec fn court_after(start: Court, entries: [Entry]) -> Court {
+  last = entries.last() else return start
+  court_after(start, entries[..entries.size - 1]).after(last.event)
+}
+
+pub spec fn is_legal(start: Court, entries: [Entry]) -> Bool {
+  last = entries.last() else return true
+  earlier = entries[..entries.size - 1]
+  is_legal(start, earlier) and allows(court_after(start, earlier), last.event)
+}
+
+// One total, worked out from nothing but the entries.
+pub spec fn recount(start: Court, entries: [Entry], subject: Subject, stat: Stat) -> Int {
+  last = entries.last() else return 0
+  earlier = entries[..entries.size - 1]
+  recount(start, earlier, subject, stat)
+    + credit(court_after(start, earlier), last.event, subject, stat)
+}
+
+// Whether the game is legal, and the box score equals a full recomputation of it.
+pub spec fn is_right(box: BoxScore, game: [Entry]) -> Bool {
+  is_legal(Court {}, game)
+    and box.court == court_after(Court {}, game)
+    and every subject: Subject, stat: Stat {
+      box.views.total(subject, stat) == recount(Court {}, game, subject, stat)
+    }
+}
+
+// Works out a game's box score from its first event on.
+pub fn recompute(game: [Entry]) -> BoxScore {
+  claim succeeds == is_legal(Court {}, game)
+  claim if succeeds { is_right(result, game) }
+
+  var box = BoxScore {}
+  box.record(game)
+  box
+}
+
+// Counts new events at the end of the game. It isn't given the earlier ones.
+pub fn BoxScore.record(edit self, entries: [Entry]) {
+  claim succeeds == is_legal(old @court, entries)
+  claim if fails { identical(self, old self) }
+  claim if succeeds { @court == court_after(old @court, entries) }
+  claim if succeeds {
+    every subject: Subject, stat: Stat {
+      @views.total(subject, stat)
+        == (old @views).total(subject, stat) + recount(old @court, entries, subject, stat)
+    }
+  }
+
+  claim every past: [Entry] {
+    if succeeds and is_right(old self, past) { is_right(self, past + entries) }
+  } by {
+    join(Court {}, past, entries)
+  }
+
+  end = check(@court, entries)
+  post_all(edit @views, @court, entries, :count)
+  @court = end
+}
+
+// Returns the court after the entries, or fails at the first that isn't allowed.
+fn check(start: Court, entries: [Entry]) -> Court {
+  claim succeeds == is_legal(start, entries)
+  claim if succeeds { result == court_after(start, entries) }
+
+  var on = start
+  for at, entry in entries {
+    invariant on == court_after(start, entries[..at]) and is_legal(start, entries[..at])
+
+    if on.fault(entry.event) is some(fault) {
+      proof join(start, entries[..at + 1], entries[at + 1..])
+      fail Illegal { entry, fault }
+    }
+
+    on = on.after(entry.event)
+  }
+
+  on
+}
+
+fn post_all(edit totals: Views, start: Court, entries: [Entry], direction: Direction) {
+  claim every subject: Subject, stat: Stat {
+    totals.total(subject, stat)
+      == (old totals).total(subject, stat) + direction.sign * recount(start, entries, subject, stat)
+  }
+
+  var on = start
+  for at, entry in entries {
+    invariant on == court_after(start, entries[..at])
+    invariant every subject: Subject, stat: Stat {
+      totals.total(subject, stat)
+        == (old totals).total(subject, stat)
+          + direction.sign * recount(start, entries[..at], subject, stat)
+    }
+
+    totals.post(on, entry.event, direction)
+    on = on.after(entry.event)
+  }
+}
+
+// A game can be cut anywhere: all that its second part needs from the first is the court.
+proof fn join(start: Court, first: [Entry], second: [Entry]) {
+  claim court_after(start, first + second) == court_after(court_after(start, first), second)
+  claim is_legal(start, first + second)
+    == (is_legal(start, first) and is_legal(court_after(start, first), second))
+  claim every subject: Subject, stat: Stat {
+    recount(start, first + second, subject, stat)
+      == recount(start, first, subject, stat)
+        + recount(court_after(start, first), second, subject, stat)
+  }
+
+  if second.size > 0 { join(start, first, second[..second.size - 1]) }
+}
+
+// Taking events back can't push a total below zero.
+pub proof fn no_total_is_negative(start: Court, entries: [Entry], subject: Subject, stat: Stat) {
+  claim recount(start, entries, subject, stat) >= 0
+}
