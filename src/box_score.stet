@@ -72,6 +72,75 @@ pub fn BoxScore.record(edit self, entries: [Entry]) {
   @court = end
 }
 
+// Brings the box score of `was` up to date with `now`, a corrected version of the same game. Only
+// the stretch that the correction affects is taken back and counted again.
+pub fn BoxScore.correct(edit self, was: [Entry], now: [Entry]) {
+  claim if is_right(old self, was) { succeeds == is_legal(Court {}, now) }
+  claim if is_right(old self, was) and succeeds { is_right(self, now) }
+  claim if fails { identical(self, old self) }
+
+  Stretch { start, kept } = affected_stretch(was, now)
+  removed = was[start..was.size - kept]
+  added = now[start..now.size - kept]
+  on = advance(Court {}, was[..start])
+  proof join_three(was, start, was.size - kept)
+  proof join_three(now, start, now.size - kept)
+  end = check(on, added)
+  post_all(edit @views, on, removed, :take_back)
+  post_all(edit @views, on, added, :count)
+  if kept == 0 { @court = end }
+}
+
+// All of a game but its first `start` entries and its last `kept`.
+data Stretch { start: Size, kept: Size }
+
+// The stretch begins at the first entry that differs. It goes on past the last one until both
+// versions have the same ten on the court, since from there on they credit the same people.
+fn affected_stretch(was: [Entry], now: [Entry]) -> Stretch {
+  claim result.start + result.kept <= min(was.size, now.size)
+  claim was[..result.start] == now[..result.start]
+  claim was[was.size - result.kept..] == now[now.size - result.kept..]
+  claim result.kept == 0
+    or court_after(Court {}, was[..was.size - result.kept])
+      == court_after(Court {}, now[..now.size - result.kept])
+
+  shorter = min(was.size, now.size)
+  var start = 0, kept = 0
+  while start < shorter and was[start] == now[start] { start += 1 }
+  while start + kept < shorter and was[was.size - 1 - kept] == now[now.size - 1 - kept] {
+    invariant was[was.size - kept..] == now[now.size - kept..]
+
+    kept += 1
+  }
+
+  var was_on = advance(Court {}, was[..was.size - kept])
+  var now_on = advance(Court {}, now[..now.size - kept])
+  while kept > 0 and was_on != now_on {
+    invariant was[was.size - kept..] == now[now.size - kept..]
+    invariant was_on == court_after(Court {}, was[..was.size - kept])
+    invariant now_on == court_after(Court {}, now[..now.size - kept])
+
+    was_on = was_on.after(was[was.size - kept].event)
+    now_on = now_on.after(now[now.size - kept].event)
+    kept -= 1
+  }
+
+  Stretch { start, kept }
+}
+
+fn advance(start: Court, entries: [Entry]) -> Court {
+  claim result == court_after(start, entries)
+
+  var on = start
+  for at, entry in entries {
+    invariant on == court_after(start, entries[..at])
+
+    on = on.after(entry.event)
+  }
+
+  on
+}
+
 // Returns the court after the entries, or fails at the first that isn't allowed.
 fn check(start: Court, entries: [Entry]) -> Court {
   claim succeeds == is_legal(start, entries)
@@ -124,6 +193,30 @@ proof fn join(start: Court, first: [Entry], second: [Entry]) {
   }
 
   if second.size > 0 { join(start, first, second[..second.size - 1]) }
+}
+
+// The same for a game that's cut twice, before `from` and before `to`.
+proof fn join_three(game: [Entry], from: Int, to: Int) {
+  require 0 <= from <= to <= game.size
+
+  spec first = court_after(Court {}, game[..from])
+  spec second = court_after(Court {}, game[..to])
+  claim second == court_after(first, game[from..to])
+  claim court_after(Court {}, game) == court_after(second, game[to..])
+  claim is_legal(Court {}, game)
+    == (is_legal(Court {}, game[..from])
+      and is_legal(first, game[from..to])
+      and is_legal(second, game[to..]))
+  claim every subject: Subject, stat: Stat {
+    recount(Court {}, game, subject, stat)
+      == recount(Court {}, game[..from], subject, stat)
+        + recount(first, game[from..to], subject, stat)
+        + recount(second, game[to..], subject, stat)
+  }
+
+  prove game[..from] + game[from..to] == game[..to] and game[..to] + game[to..] == game
+  join(Court {}, game[..from], game[from..to])
+  join(Court {}, game[..to], game[to..])
 }
 
 // Taking events back can't push a total below zero.

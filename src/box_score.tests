@@ -24,3 +24,40 @@ test "one illegal event refuses those beside it" {
 
   expect box == recompute(game[..2])
 }
+
+// The game's entries, with the one at `at` replaced.
+fn amended(game: [Entry], at: Int, line: Str) -> List<Entry> {
+  var now = copy game
+  now[at].event = samples.event(line)
+  now
+}
+
+test "correcting a substitution moves later plays to the right lineup" {
+  was = game_of(["home sub g for a", "home made b 2", "away made v 3"])
+  now = amended(was, 2, "home sub f for a")
+  var box = recompute(was)
+  box.correct(was, now)
+  expect box.views.total(with_f, :scored) == 2 and box.views.total(with_f, :allowed) == 3
+  expect not box.views.rows.has(:player(:home, "g"))
+  expect box == recompute(now)
+}
+
+test "a correction that would credit a play to someone off the court is refused" {
+  was = game_of(["home sub f for a", "home made b 2", "home rebound f"])
+  var box = recompute(was)
+  expect box.correct(was, amended(was, 2, "home sub g for a")) fails Illegal {
+    entry: Entry { id: 5, .. },
+    fault: :off_court(:home, "f"),
+  }
+
+  expect box == recompute(was)
+}
+
+test "a correction only counts again until the same ten are back on the court" {
+  was = game_of(["home sub f for a", "home foul b", "home lineup a b c d e", "home foul a"])
+  expect affected_stretch(was, amended(was, 3, "home foul c")) == Stretch { start: 3, kept: 2 }
+  expect affected_stretch(was, amended(was, 2, "home sub g for a")) == Stretch { start: 2, kept: 1 }
+  expect affected_stretch(was, amended(was, 1, "away lineup u w x y z"))
+    == Stretch { start: 1, kept: 0 }
+  expect affected_stretch(was, was) == Stretch { start: 6, kept: 0 }
+}

@@ -55,14 +55,14 @@ pub fn Court.fault(self, event: Event) -> Fault? {
 }
 
 // Returns the court after the event. One that isn't allowed moves nobody.
-pub fn Court.after(self, event: Event) -> Court {
+pub fn Court.after(take self, event: Event) -> Court {
   claim never panics
   claim every team: Side, name: Name {
     result.has(team, name) == match event {
       :lineup(side, five) if side == team => five.has(name)
-      :substitution(side, entering, leaving) if side == team and allows(self, event) =>
-        name == entering or (name != leaving and @has(team, name))
-      else => @has(team, name)
+      :substitution(side, entering, leaving) if side == team and allows(old self, event) =>
+        name == entering or (name != leaving and (old self).has(team, name))
+      else => (old self).has(team, name)
     }
   }
 
@@ -71,13 +71,14 @@ pub fn Court.after(self, event: Event) -> Court {
     :substitution(side, entering, leaving) => {
       five = @five(side) else return self
       if not five.has(leaving) or five.has(entering) { return self }
-      @with_five(side, substituted(five, entering, leaving))
+      next = substituted(five, entering, leaving)
+      @with_five(side, next)
     }
     :play(_, _, _) => self
   }
 }
 
-fn Court.with_five(self, side: Side, five: Five) -> Court {
+fn Court.with_five(take self, side: Side, take five: Five) -> Court {
   match side {
     :home => Court { home: five, away: @away }
     :away => Court { home: @home, away: five }
