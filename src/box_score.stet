@@ -24,6 +24,8 @@ pub spec fn is_legal(start: Court, entries: [Entry]) -> Bool {
 
 // One total, worked out from nothing but the entries.
 pub spec fn recount(start: Court, entries: [Entry], subject: Subject, stat: Stat) -> Int {
+  claim result >= 0
+
   last = entries.last() else return 0
   earlier = entries[..entries.size - 1]
   recount(start, earlier, subject, stat)
@@ -182,7 +184,7 @@ fn post_all(edit totals: Views, start: Court, entries: [Entry], direction: Direc
 }
 
 // A game can be cut anywhere: all that its second part needs from the first is the court.
-proof fn join(start: Court, first: [Entry], second: [Entry]) {
+pub proof fn join(start: Court, first: [Entry], second: [Entry]) {
   claim court_after(start, first + second) == court_after(court_after(start, first), second)
   claim is_legal(start, first + second)
     == (is_legal(start, first) and is_legal(court_after(start, first), second))
@@ -217,9 +219,4 @@ proof fn join_three(game: [Entry], from: Int, to: Int) {
   prove game[..from] + game[from..to] == game[..to] and game[..to] + game[to..] == game
   join(Court {}, game[..from], game[from..to])
   join(Court {}, game[..to], game[to..])
-}
-
-// Taking events back can't push a total below zero.
-pub proof fn no_total_is_negative(start: Court, entries: [Entry], subject: Subject, stat: Stat) {
-  claim recount(start, entries, subject, stat) >= 0
 }

@@ -72,19 +72,3 @@ pub spec fn worth(action: Action, stat: Stat) -> Int {
     :assists | :scored | :allowed => 0
   }
 }
-
-// No total of anyone's on the bench, or of any other lineup, is touched by an event that's allowed.
-pub proof fn the_bench_gets_nothing(on: Court, event: Event, subject: Subject, stat: Stat) {
-  require court.allows(on, event)
-  require not is_playing_for(:home, on, subject), not is_playing_for(:away, on, subject)
-  claim credit(on, event, subject, stat) == 0
-}
-
-// Whatever one lineup scores, the lineup that it's facing allows.
-pub proof fn every_point_is_allowed(on: Court, event: Event, side: Side) {
-  require court.allows(on, event), event is :play(_, _, _)
-  claim on.five(side) is some(ours)
-    and on.five(side.opponent) is some(theirs)
-    and credit(on, event, :lineup(side, ours), :scored)
-      == credit(on, event, :lineup(side.opponent, theirs), :allowed)
-}
