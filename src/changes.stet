@@ -1,4 +1,5 @@
 // The ways to change a game's sequence of events.
+import bytes { Bytes }
 import ./events { Entry, Event, Id }
 
 // What a scorekeeper asks for.
@@ -10,6 +11,8 @@ pub type Request =
 
 // The same, once any new event has its id. This is what the log holds.
 pub type Change = added(Entry) | inserted(before: Id, entry: Entry) | amended(Entry) | deleted(Id)
+
+pub Change is Bytes { is_saved = true }
 
 pub data NoSuchEvent { id: Id }
 

@@ -1,4 +1,5 @@
 // The materialized views: a row of totals for each player and for each lineup.
+import bytes { Bytes }
 import ./court { Court }
 import ./events { Action, Event, Name, Side }
 import ./stats { Stat, Subject, credit, answers_for, is_playing_for, worth }
@@ -9,6 +10,8 @@ pub type Views { pub readonly rows: Map<Subject, Map<Stat, Int>> = Map() }
   claim every _, row in @rows {
     not row.is_empty() and every _, total in row { total != 0 }
   }
+
+pub Views is Bytes
 
 pub table Direction | sign: Int {
   count             | 1

@@ -1,0 +1,68 @@
+// A game's log: its changes, one after another, in the file events.GENERATION.
+//
+// The file doesn't say how much of it counts. A Mark does, and whatever lies past that is left from
+// a write that was never committed.
+import bytes
+import crc
+import io
+import ./changes { Change }
+import ./events { Entry }
+
+// The committed part of a log.
+pub data Mark { generation: Size = 0, size: Size = 0, checksum: u32 = 0 }
+
+// A file doesn't hold what was committed. No kill or power cut can cause this.
+pub data Damaged { file: Text }
+
+fn file_name(generation: Size) -> Text { "events.{generation}" }
+
+// Whether a file in a game's folder is a log, of any generation.
+pub fn is_log(name: Str) -> Bool {
+  name.strip_prefix("events.") is some(digits) and digits.to_u64() is not none
+}
+
+fn Mark.damage(self) -> Damaged { Damaged { file: file_name(@generation) } }
+
+// Writes changes after the mark, and returns the mark that would commit them.
+pub fn append(folder: Path, mark: Mark, added: [Change]) -> Mark {
+  claim before io.File.resize(_, size) { size == mark.size }
+  claim before io.File.write_at(_, at, _) { at == mark.size }
+  claim if succeeds { io.File.sync returned _ }
+  claim before io.File.sync(_) { io.File.write_at returned _ }
+
+  var records = List<u8>()
+  for change in added { bytes.encode_to(change, edit records) }
+
+  file = io.open_to_write(
+    "{folder}/{file_name(mark.generation)}",
+    create: mark.size == 0,
+  ) catch io.Error { reason: :missing, .. } {
+    fail mark.damage()
+  }
+
+  size = file.size()
+  if size < mark.size { fail mark.damage() }
+  if size > mark.size { file.resize(mark.size) }
+  file.write_at(mark.size, records)
+  file.sync()
+  Mark { ..mark, size: mark.size + records.size, checksum: crc.crc32c(mark.checksum, records) }
+}
+
+// Returns the game's events as they stand at the mark.
+pub fn read(folder: Path, mark: Mark) -> List<Entry> {
+  if mark.size == 0 { return [] }
+  file = io.open("{folder}/{file_name(mark.generation)}") catch io.Error { reason: :missing, .. } {
+    fail mark.damage()
+  }
+
+  records = file.read_exact(0, mark.size) else fail mark.damage()
+  if crc.crc32c(0, records) != mark.checksum { fail mark.damage() }
+
+  var game = List<Entry>(), at = 0
+  while at < records.size {
+    change = bytes.try_decode_at<Change>(records, edit at) else fail mark.damage()
+    changes.apply(edit game, change) catch _ { fail mark.damage() }
+  }
+
+  game
+}
