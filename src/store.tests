@@ -1,0 +1,57 @@
+import system { FakeDisk }
+import ./samples { event, game_of, starters }
+
+with Fs, Disk, FileInfo, FileControl = FakeDisk.new()
+
+fn start_game(lines: [Text]) {
+  create("game")
+  _ = commit("game", (starters + lines).map(line => Request.add(event(line))))
+}
+
+fn saved_files() -> List<(Text, List<u8>)> {
+  io.list_names("game").map(name => (name, io.read("game/{name}")))
+}
+
+test "what's committed is read back, with its totals" {
+  start_game(["home made a 2"])
+  _ = commit("game", [:amend(3, event("home made b 3"))])
+  game = game_of(["home made b 3"])
+  expect read_snapshot("game") == Snapshot { game, box: box_score.recompute(game) }
+  expect read_box_score("game") == box_score.recompute(game)
+}
+
+test "a refused batch changes no byte" {
+  start_game(["home made a 2"])
+  files = saved_files()
+  foul = Request.add(event("home foul b"))
+  expect commit("game", [foul, :add(event("home foul f"))]) fails Illegal { .. }
+  expect commit("game", [foul, :insert(3, event("home sub f for a"))]) fails Illegal { .. }
+  expect commit("game", [foul, :delete(9)]) fails NoSuchEvent { id: 9 }
+  expect saved_files() == files
+}
+
+test "a game is neither made by accident nor started over" {
+  expect read_box_score("game") fails WrongFolder.holds_no_game
+  io.make_folders("game")
+  expect commit("game", [:delete(1)]) fails WrongFolder.holds_no_game
+  start_game([])
+  expect create("game") fails WrongFolder.holds_a_game
+
+  // A log that has lost its head isn't taken for a game with no events.
+  io.remove("game/head")
+  expect create("game") fails WrongFolder.holds_a_game
+  expect read_box_score("game") fails Damaged { file: "head" }
+}
+
+test "a head that's changed or cut short at any byte is noticed" {
+  start_game(["home foul a"])
+  saved = io.read("game/head")
+  for at in 0..saved.size {
+    var damaged = copy saved
+    damaged[at] ^= 1
+    for contents in [damaged, copy saved[..at]] {
+      io.save("game/head", contents)
+      expect read_box_score("game") fails Damaged { file: "head" }
+    }
+  }
+}
