@@ -18,6 +18,9 @@ Head is Bytes { is_saved = true }
 
 pub type WrongFolder = holds_no_game | holds_a_game
 
+// The disk failed while the head was being replaced, so either head may be in place.
+pub data Unconfirmed { error: io.Error }
+
 // A game's events and its saved box score, as of one commit.
 pub data Snapshot { game: List<Entry>, box: BoxScore }
 
@@ -86,7 +89,9 @@ fn holds_game_files(folder: Path) -> Bool {
 // The file is a checksum of four bytes, and then the Head.
 fn save_head(folder: Path, head: Head) {
   body = bytes.encode(head)
-  io.save("{folder}/head", concat([crc.crc32c(0, body).le_bytes(), body]))
+  io.save("{folder}/head", concat([crc.crc32c(0, body).le_bytes(), body])) catch error {
+    fail Unconfirmed { error }
+  }
 }
 
 fn read_head(folder: Path) -> Head {
