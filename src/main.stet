@@ -25,6 +25,8 @@ type Command =
   | new                // start a game
   | add(event: Words)  // record the next event
   | events             // list the events, with their ids
+  | players            // print each player's totals
+  | lineups            // print each lineup's totals
 
 type Words = List<Text> where it.size > 0
 
@@ -51,6 +53,8 @@ fn run(folder: Path, command: Command) -> Text {
     }
     :add(words) => commit(folder, [:add(event_of(words))])
     :events => report.play_by_play(store.read_snapshot(folder).game)
+    :players => report.players(store.read_box_score(folder).views)
+    :lineups => report.lineups(store.read_box_score(folder).views)
   }
 }
 

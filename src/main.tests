@@ -1,5 +1,5 @@
 // These tests run the real main on a simulated machine.
-import server/scenarios { CommandResult, run_command, start_command, write_file }
+import server/scenarios { CommandResult, remove_file, run_command, start_command, write_file }
 import ./samples { starters }
 
 // Runs a command on the game, and returns what it printed. It has to succeed.
@@ -31,6 +31,42 @@ test "events are acknowledged and listed with their ids" with scenarios {
       2 away lineup v w x y z
       3 home made a 2 assist b
       4 away sub u for v
+
+      """
+  })
+}
+
+test "the players' and the lineups' totals" with scenarios {
+  lines: List<Text> = [
+    "home made a 3 assist b",
+    "away missed v 2",
+    "home rebound c",
+    "home sub f for a",
+    "home foul f",
+    "away made v 1",
+  ]
+  with_game(lines, () => {
+    remove_file("game/events.0")  // The totals are saved, and aren't worked out from the log.
+    expect ok("players") == """
+      SIDE  PLAYER  PTS   FG   3P   FT  REB  AST  STL  BLK  TO  PF  FOR  AGAINST  +/-
+      home  a         3  1-1  1-1  0-0    0    0    0    0   0   0    3        0   +3
+      home  b         0  0-0  0-0  0-0    0    1    0    0   0   0    3        1   +2
+      home  c         0  0-0  0-0  0-0    1    0    0    0   0   0    3        1   +2
+      home  d         0  0-0  0-0  0-0    0    0    0    0   0   0    3        1   +2
+      home  e         0  0-0  0-0  0-0    0    0    0    0   0   0    3        1   +2
+      home  f         0  0-0  0-0  0-0    0    0    0    0   0   1    0        1   -1
+      away  v         1  0-1  0-0  1-1    0    0    0    0   0   0    1        3   -2
+      away  w         0  0-0  0-0  0-0    0    0    0    0   0   0    1        3   -2
+      away  x         0  0-0  0-0  0-0    0    0    0    0   0   0    1        3   -2
+      away  y         0  0-0  0-0  0-0    0    0    0    0   0   0    1        3   -2
+      away  z         0  0-0  0-0  0-0    0    0    0    0   0   0    1        3   -2
+
+      """
+    expect ok("lineups") == """
+      SIDE  LINEUP     PTS   FG   3P   FT  REB  AST  STL  BLK  TO  PF  FOR  AGAINST  +/-
+      home  a b c d e    3  1-1  1-1  0-0    1    1    0    0   0   0    3        0   +3
+      home  b c d e f    0  0-0  0-0  0-0    0    0    0    0   0   1    0        1   -1
+      away  v w x y z    1  0-1  0-0  1-1    0    0    0    0   0   0    1        3   -2
 
       """
   })

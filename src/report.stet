@@ -1,8 +1,11 @@
 // What the command prints.
+import unicode
 import ./box_score { Illegal }
 import ./changes { Change }
-import ./events { Entry }
+import ./events { Entry, Side }
 import ./notation { event_text }
+import ./stats { Subject }
+import ./views { Views }
 
 pub fn acknowledgments(batch: [Change]) -> Text {
   batch
@@ -29,4 +32,62 @@ pub fn why_illegal(illegal: Illegal) -> Text {
   }
 
   "{reason} at event {illegal.entry.id} ({event_text(illegal.entry.event)})"
+}
+
+// The players' view, with the home side first and then by name.
+pub fn players(views: Views) -> Text {
+  totals_table("PLAYER", views, views.rows.keys().filter(subject => subject is :player(_, _)))
+}
+
+// The lineups' view, in the same order.
+pub fn lineups(views: Views) -> Text {
+  totals_table("LINEUP", views, views.rows.keys().filter(subject => subject is :lineup(_, _)))
+}
+
+const headings = "PTS FG 3P FT REB AST STL BLK TO PF FOR AGAINST +/-"
+
+fn totals_table(title: Str, views: Views, take subjects: List<Subject>) -> Text {
+  var rows: List<List<Text>> = ["SIDE {title} {headings}".words().map(word => "{word}")]
+  subjects.sort_by(subject => (Int(side_of(subject)), names_of(subject)))
+  for subject in subjects { rows.push(totals_row(views, subject)) }
+  unicode.format_table(rows, List.filled_by(rows[0].size, at => if at < 2 {
+    :left
+  } else {
+    :right
+  }))
+}
+
+fn totals_row(views: Views, subject: Subject) -> List<Text> {
+  scored = views.total(subject, :scored)
+  allowed = views.total(subject, :allowed)
+  [
+    side_of(subject).name,
+    names_of(subject),
+    "{views.total(subject, :points)}",
+    "{views.total(subject, :field_goals_made)}-{views.total(subject, :field_goals_tried)}",
+    "{views.total(subject, :threes_made)}-{views.total(subject, :threes_tried)}",
+    "{views.total(subject, :free_throws_made)}-{views.total(subject, :free_throws_tried)}",
+    "{views.total(subject, :rebounds)}",
+    "{views.total(subject, :assists)}",
+    "{views.total(subject, :steals)}",
+    "{views.total(subject, :blocks)}",
+    "{views.total(subject, :turnovers)}",
+    "{views.total(subject, :fouls)}",
+    "{scored}",
+    "{allowed}",
+    if scored > allowed { "+{scored - allowed}" } else { "{scored - allowed}" },
+  ]
+}
+
+fn side_of(subject: Subject) -> Side {
+  match subject {
+    :player(side, _) | :lineup(side, _) => side
+  }
+}
+
+fn names_of(subject: Subject) -> Text {
+  match subject {
+    :player(_, name) => name
+    :lineup(_, five) => five.join(" ")
+  }
 }
