@@ -4,7 +4,7 @@ import io
 import system
 import ./box_score { Illegal }
 import ./changes { NoSuchEvent, Request }
-import ./events { Event }
+import ./events { Event, Id }
 import ./log { Damaged }
 import ./notation { Mistake }
 import ./report
@@ -22,11 +22,14 @@ data Options { game: cli.File, command: Command }
 Options is cli.Cli { game as "GAME", command as "COMMAND" }
 
 type Command =
-  | new                // start a game
-  | add(event: Words)  // record the next event
-  | events             // list the events, with their ids
-  | players            // print each player's totals
-  | lineups            // print each lineup's totals
+  | new                           // start a game
+  | add(event: Words)             // record the next event
+  | insert(id: Id, event: Words)  // record an event just before the one with this id
+  | amend(id: Id, event: Words)   // replace an event
+  | delete(id: Id)                // remove an event
+  | events                        // list the events, with their ids
+  | players                       // print each player's totals
+  | lineups                       // print each lineup's totals
 
 type Words = List<Text> where it.size > 0
 
@@ -52,6 +55,9 @@ fn run(folder: Path, command: Command) -> Text {
       ""
     }
     :add(words) => commit(folder, [:add(event_of(words))])
+    :insert(before, words) => commit(folder, [:insert(before, event_of(words))])
+    :amend(id, words) => commit(folder, [:amend(id, event_of(words))])
+    :delete(id) => commit(folder, [:delete(id)])
     :events => report.play_by_play(store.read_snapshot(folder).game)
     :players => report.players(store.read_box_score(folder).views)
     :lineups => report.lineups(store.read_box_score(folder).views)

@@ -72,6 +72,42 @@ test "the players' and the lineups' totals" with scenarios {
   })
 }
 
+// Each lineup's names, and the points that it scored and allowed.
+fn lineup_scores() -> List<Text> {
+  ok("lineups").lines()[1..].map(line => {
+    cells = line.words().list()
+    "{cells[1..6].join("")} {cells[cells.size - 3]}:{cells[cells.size - 2]}"
+  })
+}
+
+test "inserting, amending and deleting a substitution moves the later plays" with scenarios {
+  with_game(["home made b 2", "home made c 3", "away made v 1"], () => {
+    expect ok("insert 4 home sub f for a") == "inserted 6\n"
+    expect lineup_scores() == ["abcde 2:0", "bcdef 3:1", "vwxyz 1:5"]
+    expect ok("amend 6 home sub g for e") == "amended 6\n"
+    expect lineup_scores() == ["abcde 2:0", "abcdg 3:1", "vwxyz 1:5"]
+    expect ok("delete 6") == "deleted 6\n"
+    expect lineup_scores() == ["abcde 5:1", "vwxyz 1:5"]
+    expect ok("add home foul a") == "added 7\n"
+  })
+}
+
+test "a correction is refused if it leaves a later event to someone off the court" with scenarios {
+  with_game(["home sub f for a", "home made b 2 assist f", "home sub g for c"], () => {
+    before = (ok("events"), ok("players"), ok("lineups"))
+    no_f = failure(1, "refused: f would be off the court at event 4 (home made b 2 assist f)")
+    expect run_command("game amend 3 home sub g for a") == no_f
+    expect run_command("game delete 3") == no_f
+    expect run_command("game insert 4 home sub a for f") == no_f
+    expect run_command("game amend 3 home sub f for c")
+      == failure(1, "refused: c would be off the court at event 5 (home sub g for c)")
+    expect run_command("game delete 2")
+      == failure(1, "refused: away would have no lineup at event 4 (home made b 2 assist f)")
+    expect run_command("game delete 6") == failure(1, "refused: there's no event 6")
+    expect (ok("events"), ok("players"), ok("lineups")) == before
+  })
+}
+
 test "each kind of failure has its message and exit code" with scenarios {
   with_game([], () => {
     expect run_command("game add home foul f")
