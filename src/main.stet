@@ -6,7 +6,7 @@ import ./box_score { Illegal }
 import ./changes { NoSuchEvent, Request }
 import ./events { Event, Id }
 import ./log { Damaged }
-import ./notation { Mistake }
+import ./notation { BadLine, Mistake }
 import ./report
 import ./store { Unconfirmed, WrongFolder }
 
@@ -22,14 +22,15 @@ data Options { game: cli.File, command: Command }
 Options is cli.Cli { game as "GAME", command as "COMMAND" }
 
 type Command =
-  | new                           // start a game
-  | add(event: Words)             // record the next event
+  | new  // start a game
+  | add(event: Words)  // record the next event
   | insert(id: Id, event: Words)  // record an event just before the one with this id
-  | amend(id: Id, event: Words)   // replace an event
-  | delete(id: Id)                // remove an event
-  | events                        // list the events, with their ids
-  | players                       // print each player's totals
-  | lineups                       // print each lineup's totals
+  | amend(id: Id, event: Words)  // replace an event
+  | delete(id: Id)  // remove an event
+  | apply  // make the changes on standard input, one a line: all of them or none
+  | events  // list the events, with their ids
+  | players  // print each player's totals
+  | lineups  // print each lineup's totals
 
 type Words = List<Text> where it.size > 0
 
@@ -58,6 +59,7 @@ fn run(folder: Path, command: Command) -> Text {
     :insert(before, words) => commit(folder, [:insert(before, event_of(words))])
     :amend(id, words) => commit(folder, [:amend(id, event_of(words))])
     :delete(id) => commit(folder, [:delete(id)])
+    :apply => commit(folder, notation.parse_batch(io.read_stdin()))
     :events => report.play_by_play(store.read_snapshot(folder).game)
     :players => report.players(store.read_box_score(folder).views)
     :lineups => report.lineups(store.read_box_score(folder).views)
@@ -77,6 +79,7 @@ fn main() -> u8 {
       WrongFolder(:holds_a_game) => stop(:refused, "refused: that folder already holds a game")
       WrongFolder(:holds_no_game) => stop(:bad_input, "there's no game there; start one with new")
       Mistake(mistake) => stop(:bad_input, mistake.message)
+      BadLine(line) => stop(:bad_input, "line {line.number}: {line.mistake.message}")
       io.Error(error) => stop(:file_error, "{error}")
       Unconfirmed(failure) =>
         stop(:file_error, "the change may or may not have been saved: {failure.error}")

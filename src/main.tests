@@ -108,6 +108,19 @@ test "a correction is refused if it leaves a later event to someone off the cour
   })
 }
 
+test "a batch corrects a substitution together with the plays that depend on it" with scenarios {
+  with_game(["home sub f for a", "home made f 2"], () => {
+    expect run_command("game amend 3 home sub g for a").exit_code == 1
+    expect run_command("game amend 4 home made g 2").exit_code == 1
+    expect run_command("game apply", input: "delete 4\nundo\n")
+      == failure(2, "line 2: expected: add EVENT, insert ID EVENT, amend ID EVENT or delete ID")
+    expect ok("apply", "amend 3 home sub g for a\namend 4 home made g 2\nadd away made v 3\n")
+      == "amended 3\namended 4\nadded 5\n"
+    expect ok("apply", "") == ""
+    expect lineup_scores() == ["bcdeg 2:3", "vwxyz 3:2"]
+  })
+}
+
 test "each kind of failure has its message and exit code" with scenarios {
   with_game([], () => {
     expect run_command("game add home foul f")

@@ -1,5 +1,6 @@
-// How events are written, on the command line and in listings.
-import ./events { Action, Event, Name, Shot, Side }
+// How events and requests are written, on the command line, in a batch and in listings.
+import ./changes { Request }
+import ./events { Action, Event, Id, Name, Shot, Side }
 
 pub table Mistake | message: Str {
   side            | "an event begins with home or away"
@@ -9,6 +10,48 @@ pub table Mistake | message: Str {
   shot            | "expected: made NAME 1|2|3 [assist NAME], or missed NAME 1|2|3"
   assist          | "only a teammate can assist, and not on a free throw"
   play            | "expected: lineup, sub, made, missed, or rebound|steal|block|turnover|foul NAME"
+  request         | "expected: add EVENT, insert ID EVENT, amend ID EVENT or delete ID"
+  id              | "an id is a number from 1 up"
+  not_utf8        | "the line isn't UTF-8"
+  unfinished      | "the line has no newline at its end, so the input may have been cut short"
+}
+
+pub data BadLine { number: Int, mistake: Mistake }
+
+// Reads a request from each line that isn't blank or a comment.
+pub fn parse_batch(input: [u8]) -> List<Request> {
+  lines = (input.strip_prefix("\u{feff}") else input).split('\n').list()
+
+  // If its writer was killed, "delete 12" may have arrived as "delete 1".
+  if lines.last() is some(rest) and not rest.is_empty() {
+    fail BadLine { number: lines.size, mistake: :unfinished }
+  }
+
+  var requests = List<Request>()
+  for at, line in lines {
+    request = parse_line(line) catch mistake { fail BadLine { number: at + 1, mistake } }
+    if request is some(found) { requests.push(found) }
+  }
+
+  requests
+}
+
+fn parse_line(line: [u8]) -> Request? {
+  text = line.trim().utf8() else fail Mistake.not_utf8
+  if text.is_empty() or text.starts_with("#") { return none }
+  words = text.words().list()
+  match words {
+    ["add", ..] => :add(parse_event(words[1..]))
+    ["insert", id, ..] => :insert(parse_id(id), parse_event(words[2..]))
+    ["amend", id, ..] => :amend(parse_id(id), parse_event(words[2..]))
+    ["delete", id] => :delete(parse_id(id))
+    else => fail Mistake.request
+  }
+}
+
+fn parse_id(word: Str) -> Id {
+  number = word.to_int() else fail Mistake.id
+  Id.of(number) else fail Mistake.id
 }
 
 pub fn parse_event(words: [Str]) -> Event {

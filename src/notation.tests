@@ -42,3 +42,19 @@ test "mistakes are named" {
   expect parsed("home made Ann 2 assist Ann") fails Mistake.assist
   expect parsed("home made Ann 1 assist Bea") fails Mistake.assist
 }
+
+test "a batch has a request on each line" {
+  foul = parsed("home foul a")
+  batch = "\u{feff}# first half\r\nadd home foul a\r\n\n insert 2 home foul a\namend 3 home foul a\ndelete 4\n"
+  expect parse_batch(batch) == [:add(foul), :insert(2, foul), :amend(3, foul), :delete(4)]
+  expect parse_batch("").is_empty()
+}
+
+test "a mistake in a batch has its line's number" {
+  expect parse_batch("\nundo\n") fails BadLine { number: 2, mistake: :request }
+  expect parse_batch("delete 0\n") fails BadLine { number: 1, mistake: :id }
+  expect parse_batch("delete 99999999999999999999\n") fails BadLine { number: 1, mistake: :id }
+  expect parse_batch("amend 1\n") fails BadLine { number: 1, mistake: :side }
+  expect parse_batch([0xff, '\n']) fails BadLine { number: 1, mistake: :not_utf8 }
+  expect parse_batch("delete 3\ndelete 1") fails BadLine { number: 2, mistake: :unfinished }
+}
