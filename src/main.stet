@@ -2,6 +2,7 @@
 import cli
 import io
 import system
+import ./audit { Finding }
 import ./box_score { Illegal }
 import ./changes { NoSuchEvent, Request }
 import ./events { Event, Id }
@@ -31,6 +32,7 @@ type Command =
   | events  // list the events, with their ids
   | players  // print each player's totals
   | lineups  // print each lineup's totals
+  | check  // compare the saved totals with a full recomputation
 
 type Words = List<Text> where it.size > 0
 
@@ -48,6 +50,15 @@ fn commit(folder: Path, requests: [Request]) -> Text {
   report.acknowledgments(store.commit(folder, requests))
 }
 
+data Mismatch { findings: List<Finding> }
+
+fn check(folder: Path) -> Text {
+  saved = store.read_snapshot(folder)
+  findings = audit.findings(saved.box, saved.game)
+  if not findings.is_empty() { fail Mismatch { findings } }
+  "ok: the views equal a recomputation from {saved.game.size.with_noun("event", "events")}\n"
+}
+
 // Returns what to print. So no lock is held while the output waits for its reader.
 fn run(folder: Path, command: Command) -> Text {
   match command {
@@ -63,6 +74,7 @@ fn run(folder: Path, command: Command) -> Text {
     :events => report.play_by_play(store.read_snapshot(folder).game)
     :players => report.players(store.read_box_score(folder).views)
     :lineups => report.lineups(store.read_box_score(folder).views)
+    :check => check(folder)
   }
 }
 
@@ -84,6 +96,10 @@ fn main() -> u8 {
       Unconfirmed(failure) =>
         stop(:file_error, "the change may or may not have been saved: {failure.error}")
       Damaged(damage) => stop(:damaged, "the game's file {damage.file} is damaged or missing")
+      Mismatch(mismatch) => {
+        for finding in mismatch.findings { io.print_error(report.finding_text(finding)) }
+        stop(:damaged, "the views don't match the events")
+      }
     }
   }
 

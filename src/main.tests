@@ -1,6 +1,11 @@
 // These tests run the real main on a simulated machine.
-import server/scenarios { CommandResult, remove_file, run_command, start_command, write_file }
-import ./samples { starters }
+import bytes { Bytes }
+import crc
+import server/scenarios {
+  CommandResult, read_file_bytes, remove_file, run_command, start_command, write_file,
+}
+import ./box_score { BoxScore }
+import ./samples { game_of, starters }
 
 // Runs a command on the game, and returns what it printed. It has to succeed.
 fn ok(command: Str, input: Str = "") -> Text {
@@ -118,6 +123,28 @@ test "a batch corrects a substitution together with the plays that depend on it"
       == "amended 3\namended 4\nadded 5\n"
     expect ok("apply", "") == ""
     expect lineup_scores() == ["bcdeg 2:3", "vwxyz 3:2"]
+  })
+}
+
+// The store's own Head is private, and this has the same bytes.
+data ForgedHead is Bytes { mark: log.Mark, next_id: Int, box: BoxScore }
+
+test "check finds wrong totals in a head whose checksum is right" with scenarios {
+  with_game(["home foul a"], () => {
+    expect ok("check") == "ok: the views equal a recomputation from 3 events\n"
+    saved = read_file_bytes("game/head") else panic("there's no head")
+    head = bytes.try_decode<ForgedHead>(saved[4..]) else panic("the head's format has changed")
+    body = bytes.encode(ForgedHead { ..head, box: box_score.recompute(game_of(["home foul b"])) })
+    write_file("game/head", concat([crc.crc32c(0, body).le_bytes(), body]))
+    expect run_command("game check") == CommandResult {
+      exit_code: 4,
+      stderr: """
+        home b: fouls is 1, not 0
+        home a: fouls is 0, not 1
+        boxscore: the views don't match the events
+
+        """,
+    }
   })
 }
 

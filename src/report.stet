@@ -1,5 +1,6 @@
 // What the command prints.
 import unicode
+import ./audit { Finding }
 import ./box_score { Illegal }
 import ./changes { Change }
 import ./events { Entry, Side }
@@ -32,6 +33,15 @@ pub fn why_illegal(illegal: Illegal) -> Text {
   }
 
   "{reason} at event {illegal.entry.id} ({event_text(illegal.entry.event)})"
+}
+
+pub fn finding_text(finding: Finding) -> Text {
+  match finding {
+    :illegal(illegal) => why_illegal(illegal)
+    :wrong_court => "the saved court isn't the one that the events leave"
+    :wrong_total(subject, stat, saved, recomputed) =>
+      "{side_of(subject).name} {names_of(subject)}: {stat.name} is {saved}, not {recomputed}"
+  }
 }
 
 // The players' view, with the home side first and then by name.

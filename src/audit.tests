@@ -1,0 +1,15 @@
+import ./samples { game_of }
+
+test "a total that's too high, or missing, is found" {
+  expect findings(box_score.recompute(game_of(["home foul a"])), game_of(["home foul b"])) == [
+    :wrong_total(:player(:home, "a"), :fouls, saved: 1, recomputed: 0),
+    :wrong_total(:player(:home, "b"), :fouls, saved: 0, recomputed: 1),
+  ]
+}
+
+test "a wrong court and an illegal game are found" {
+  saved = box_score.recompute(game_of([]))
+  expect findings(saved, game_of([])).is_empty()
+  expect findings(saved, game_of(["home sub f for a"])) == [:wrong_court]
+  expect findings(saved, game_of(["home foul f"])) is [:illegal(_)]
+}
