@@ -8,8 +8,11 @@ import io
 import ./changes { Change }
 import ./events { Entry }
 
-// The committed part of a log.
-pub data Mark { generation: Size = 0, size: Size = 0, checksum: u32 = 0 }
+// Reading a log searches the game once for each correction, so it's compacted past this many.
+pub const max_corrections = 64
+
+// The committed part of a log. `corrections` counts its changes that aren't additions at the end.
+pub data Mark { generation: Size = 0, size: Size = 0, checksum: u32 = 0, corrections: Size = 0 }
 
 // A file doesn't hold what was committed. No kill or power cut can cause this.
 pub data Damaged { file: Text }
@@ -45,7 +48,31 @@ pub fn append(folder: Path, mark: Mark, added: [Change]) -> Mark {
   if size > mark.size { file.resize(mark.size) }
   file.write_at(mark.size, records)
   file.sync()
-  Mark { ..mark, size: mark.size + records.size, checksum: crc.crc32c(mark.checksum, records) }
+  Mark {
+    generation: mark.generation,
+    size: mark.size + records.size,
+    checksum: crc.crc32c(mark.checksum, records),
+    corrections: mark.corrections_with(added),
+  }
+}
+
+pub fn Mark.corrections_with(self, added: [Change]) -> Size {
+  @corrections + added.count(change => change is not :added(_))
+}
+
+// Writes the game as it stands to the next generation's file, and returns the mark that would
+// commit that. The old file is left alone, since it's the committed one until then.
+pub fn compact(folder: Path, mark: Mark, game: [Entry]) -> Mark {
+  claim before append(_, start, _) { start.generation > mark.generation }
+
+  append(folder, Mark { generation: mark.generation + 1 }, game.map(entry => Change.added(entry)))
+}
+
+// Removes the logs that were replaced, and any whose compaction was never committed.
+pub fn remove_others(folder: Path, mark: Mark) {
+  for name in io.list_names(folder) {
+    if is_log(name) and name != file_name(mark.generation) { io.remove("{folder}/{name}") }
+  }
 }
 
 // Returns the game's events as they stand at the mark.

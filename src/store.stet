@@ -53,6 +53,11 @@ pub fn commit(folder: Path, requests: [Request]) -> List<Change> {
   claim if succeeds { io.save returned _ }
   claim before save_head(_, head) { last log.append returned mark and head.mark == mark }
 
+  // An old log is only removed once the head that replaces it is on the disk.
+  claim before log.remove_others(_, mark) {
+    last save_head(_, head) returned _ and head.mark == mark
+  }
+
   // A change is only written once the box score has accepted it.
   claim before log.append(_, _, _) { BoxScore.record returned _ or BoxScore.correct returned _ }
 
@@ -64,15 +69,23 @@ pub fn commit(folder: Path, requests: [Request]) -> List<Change> {
   batch = changes.number(requests, edit head.next_id)
   if requests.all(request => request is :add(_)) {
     head.box.record(batch.filter_map(change => if change is :added(entry) { entry } else { none }))
+    head.mark = log.append(folder, head.mark, batch)
   } else {
     was = log.read(folder, head.mark)
     var now = copy was
     for change in batch { changes.apply(edit now, change) }
     head.box.correct(was, now)
+    head.mark = if head.mark.corrections_with(batch) > log.max_corrections {
+      log.compact(folder, head.mark, now)
+    } else {
+      log.append(folder, head.mark, batch)
+    }
   }
 
-  head.mark = log.append(folder, head.mark, batch)
   save_head(folder, head)
+
+  // The change is committed whatever happens here, and the next one tries this again.
+  log.remove_others(folder, head.mark) catch e { Log.line("boxscore: an old log remains: {e}") }
   batch
 }
 

@@ -55,3 +55,43 @@ test "a head that's changed or cut short at any byte is noticed" {
     }
   }
 }
+
+// Amends event 3 that many times, in one batch.
+fn amend_often(times: Size, line: Str) {
+  _ = commit("game", List.filled(times, Request.amend(3, event(line))))
+}
+
+test "a log with many corrections is replaced by one with just the events" {
+  start_game(["home made a 2", "home foul a"])
+  amend_often(log.max_corrections, "home made b 3")
+  expect io.list_names("game") == ["events.0", "head"]
+  _ = commit("game", [:delete(4)])
+  expect io.list_names("game") == ["events.1", "head"]
+
+  game = game_of(["home made b 3"])
+  expect read_snapshot("game") == Snapshot { game, box: box_score.recompute(game) }
+  expect io.read("game/events.1").size == game.sum(entry => bytes.encode(Change.added(entry)).size)
+
+  // The deleted event's id is still spent.
+  expect commit("game", [:add(event("home foul a"))]) is [:added(Entry { id: 5, .. })]
+}
+
+test "a game with every event deleted can be compacted and played on" {
+  start_game(["home foul a"])
+  amend_often(log.max_corrections, "home foul b")
+  _ = commit("game", [:delete(1), :delete(2), :delete(3)])
+  expect read_snapshot("game") == Snapshot { game: [], box: BoxScore {} }
+  _ = commit("game", [:add(event(starters[0]))])
+  expect read_snapshot("game").game == [Entry { id: 4, event: event(starters[0]) }]
+}
+
+test "what an unfinished compaction left is ignored, and then cleared away" {
+  start_game(["home foul a"])
+  io.save("game/events.1", "half".repeat(1000))
+  io.save("game/events.txt", "the scorekeeper's own file")
+  expect read_snapshot("game").game == game_of(["home foul a"])
+  (times, kept) = each((1, "events.0"), (log.max_corrections + 1, "events.1"))
+  amend_often(times, "home foul b")
+  expect io.list_names("game") == [kept, "events.txt", "head"]
+  expect read_snapshot("game").game == game_of(["home foul b"])
+}
