@@ -1,10 +1,12 @@
 // These tests run the real main on a simulated machine.
 import bytes { Bytes }
 import crc
+import random
 import server/scenarios {
   CommandResult, read_file_bytes, remove_file, run_command, start_command, write_file,
 }
 import ./box_score { BoxScore }
+import ./model { Model }
 import ./samples { game_of, starters }
 
 // Runs a command on the game, and returns what it printed. It has to succeed.
@@ -170,5 +172,40 @@ test "a reader that goes away ends the tool with 141" with scenarios {
     process = start_command("game events")
     process.close_output()
     expect process.wait_for_exit(1m) == 141
+  })
+}
+
+fn printed_rows(command: Str) -> List<Text> {
+  ok(command).lines()[1..].map(line => line.words().list().join(" "))
+}
+
+fn expect_same_as(expected: Model) {
+  game = model.replay(expected.lines) else panic("the model holds an illegal game")
+  expect ok("events") == expected.lines.map(line => "{line.id} {line.text}\n").join("")
+  expect printed_rows("players") == game.printed(1)
+  expect printed_rows("lineups") == game.printed(5)
+  expect ok("check").starts_with("ok")
+}
+
+test "every answer matches a plain model, through corrections" (seed: u32) with scenarios {
+  set_time_limit(120s)
+  scenarios.run(main, autostart: false, () => {
+    _ = ok("new")
+    var rng = random.new(seed), expected = Model {}
+    for step in 1..=48 {
+      var batch = List<Text>()
+      for _ in 0..=rng.below(4) / 2 { batch.push(expected.random_request(edit rng)) }
+
+      // Now and then, amend an event to itself often enough to compact the log.
+      if rng.below(16) == 0 and expected.lines.last() is some(line) {
+        batch = List.filled(log.max_corrections, "amend {line.id} {line.text}") + batch
+      }
+
+      outcome = run_command("game apply", input: batch.join("\n") + "\n")
+      next = expected.after(batch)
+      expect outcome.exit_code == if next is none { 1 } else { 0 }
+      if next is some(changed) { expected = changed }
+      if step % 12 == 0 { expect_same_as(expected) }
+    }
   })
 }

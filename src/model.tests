@@ -1,0 +1,133 @@
+// A slow, plain model of the program. It works on the words that a user types and reads, replays
+// the whole game for every answer, and calls none of the program's code.
+import random
+
+pub data Line { id: Int, text: Text }
+pub data Model { lines: List<Line> = [], next_id: Int = 1 }
+
+// `rows` is keyed by a side and then one name or five, and `counts` by that and a column.
+pub data Replay {
+  on_court: Map<Text, List<Text>> = Map.of_pairs([("home", []), ("away", [])]),
+  rows: Set<Text> = Set(),
+  counts: Map<(Text, Text), Int> = Map(),
+}
+
+// Returns the model after a batch, or none if the batch has to be refused.
+pub fn Model.after(self, batch: [Text]) -> Model? {
+  var lines = copy @lines, next_id = @next_id
+  for request in batch {
+    words = request.words().list()
+    if words[0] == "add" {
+      lines.push(Line { id: next_id, text: as_listed(words[1..]) })
+    } else {
+      at = try lines.find_where(line => "{line.id}" == words[1])
+      match words[0] {
+        "insert" => lines.insert(at, Line { id: next_id, text: as_listed(words[2..]) })
+        "amend" => lines[at].text = as_listed(words[2..])
+        else => _ = lines.remove(at)
+      }
+    }
+
+    if words[0] is "add" | "insert" { next_id += 1 }
+  }
+
+  _ = try replay(lines)
+  Model { lines, next_id }
+}
+
+// A lineup's names are listed in order, however they were typed.
+fn as_listed(words: [Str]) -> Text {
+  if words[1] == "lineup" { (words[..2] + words[2..].sorted()).join(" ") } else { words.join(" ") }
+}
+
+// Returns none if the game couldn't have happened.
+pub fn replay(lines: [Line]) -> Replay? {
+  var game = Replay {}
+  for line in lines {
+    words = line.text.words().map(word => "{word}")
+    (side, verb, name) = (words[0], words[1], words[2])
+    other = if side == "home" { "away" } else { "home" }
+    five = copy game.on_court[side]
+    if verb == "lineup" {
+      game.on_court[side] = words[2..].sorted()
+    } else if verb == "sub" {
+      if five.has(name) or not five.has(words[4]) { return none }
+      game.on_court[side] = (five.filter(each => each != words[4]) + [name]).sorted()
+    } else {
+      if not five.has(name) or game.on_court[other].is_empty() { return none }
+      game.count(side, [name], if words.size > 3 { "{verb} {words[3]}" } else { verb }, 1)
+      if words.size == 6 {
+        if not five.has(words[5]) { return none }
+        game.count(side, [words[5]], "assist", 1)
+      }
+
+      if verb == "made" {
+        points = try words[3].to_int()
+        game.count(side, five, "for", points)
+        game.count(other, copy game.on_court[other], "against", points)
+      }
+    }
+  }
+
+  game
+}
+
+// Adds to a column for each of these players, and once for their lineup.
+fn Replay.count(edit self, side: Str, names: [Text], column: Str, amount: Int) {
+  for who in names + [@on_court[side].join(" ")] {
+    @rows.add("{side} {who}")
+    @counts.get_or_insert(("{side} {who}", "{column}"), 0) += amount
+  }
+}
+
+// The lines of `players` (one name) or `lineups` (five), with one space between their cells.
+pub fn Replay.printed(self, name_count: Int) -> List<Text> {
+  rows = @rows.keys().filter(row => row.words().count() == name_count + 1)
+  rows.sorted_by(row => (row.starts_with("away"), row)).map(row => {
+    [free, two, three] = ["1", "2", "3"].map(n => @get(row, "made {n}")) else panic("three shots")
+    others = ["rebound", "assist", "steal", "block", "turnover", "foul", "for", "against"]
+    margin = @get(row, "for") - @get(row, "against")
+    [
+      row,
+      "{free + 2 * two + 3 * three}",
+      "{two + three}-{two + three + @get(row, "missed 2") + @get(row, "missed 3")}",
+      "{three}-{three + @get(row, "missed 3")}",
+      "{free}-{free + @get(row, "missed 1")}",
+      others.map(column => "{@get(row, column)}").join(" "),
+      "{if margin > 0 { "+" } else { "" }}{margin}",
+    ].join(" ")
+  })
+}
+
+fn Replay.get(self, row: Str, column: Str) -> Int { @counts.get(("{row}", "{column}")) else 0 }
+
+// Makes up a request. Its event suits the end of the game, so it may not suit an earlier place.
+pub fn Model.random_request(self, edit rng: random.Rng) -> Text {
+  event = @random_event(edit rng)
+  id = 1 + rng.below(@next_id)
+  match rng.below(7) {
+    0..=2 => "add {event}"
+    3 | 4 => "insert {id} {event}"
+    5 => "amend {id} {event}"
+    else => "delete {id}"
+  }
+}
+
+fn Model.random_event(self, edit rng: random.Rng) -> Text {
+  side = ["home", "away"][rng.below(2)]
+  game = replay(@lines) else panic("the model holds an illegal game")
+
+  // Both sides use the same names. Those on the court usually come first.
+  var names: List<Text> = ["a", "b", "c", "d", "e", "f", "g"]
+  rng.shuffle(edit names)
+  if rng.below(8) > 0 { names.sort_by(name => not game.on_court[side].has(name)) }
+  if game.on_court[side].is_empty() { return "{side} lineup {names[..5].join(" ")}" }
+  match rng.below(12) {
+    0 => "{side} lineup {names[1..6].join(" ")}"
+    1..=3 => "{side} sub {names[6]} for {names[0]}"
+    4 | 5 => "{side} made {names[0]} {1 + rng.below(3)}"
+    6 => "{side} made {names[0]} {2 + rng.below(2)} assist {names[1]}"
+    7 | 8 => "{side} missed {names[0]} {1 + rng.below(3)}"
+    else => "{side} {["rebound", "steal", "block", "turnover", "foul"][rng.below(5)]} {names[0]}"
+  }
+}
