@@ -19,14 +19,13 @@ pub data Damaged { file: Text }
 
 fn file_name(generation: Size) -> Text { "events.{generation}" }
 
-// Whether a file in a game's folder is a log, of any generation.
-pub fn is_log(name: Str) -> Bool {
-  name.strip_prefix("events.") is some(digits) and digits.to_u64() is not none
-}
+// Returns none if the file isn't a log.
+pub fn generation_of(name: Str) -> u64? { (try name.strip_prefix("events.")).to_u64() }
 
 fn Mark.damage(self) -> Damaged { Damaged { file: file_name(@generation) } }
 
-// Writes changes after the mark, and returns the mark that would commit them.
+// Clears away what was never committed, writes changes after the mark, and returns the mark that
+// would commit them.
 pub fn append(folder: Path, mark: Mark, added: [Change]) -> Mark {
   claim before io.File.resize(_, size) { size == mark.size }
   claim before io.File.write_at(_, at, _) { at == mark.size }
@@ -46,6 +45,7 @@ pub fn append(folder: Path, mark: Mark, added: [Change]) -> Mark {
   size = file.size()
   if size < mark.size { fail mark.damage() }
   if size > mark.size { file.resize(mark.size) }
+  remove_logs(folder, generation => generation > mark.generation)
   file.write_at(mark.size, records)
   file.sync()
   Mark {
@@ -68,10 +68,16 @@ pub fn compact(folder: Path, mark: Mark, game: [Entry]) -> Mark {
   append(folder, Mark { generation: mark.generation + 1 }, game.map(entry => Change.added(entry)))
 }
 
-// Removes the logs that were replaced, and any whose compaction was never committed.
-pub fn remove_others(folder: Path, mark: Mark) {
+// Removes the logs that compactions have replaced.
+pub fn remove_older(folder: Path, mark: Mark) {
+  remove_logs(folder, generation => generation < mark.generation)
+}
+
+fn remove_logs(folder: Path, is_unwanted: fn(u64) -> Bool) {
   for name in io.list_names(folder) {
-    if is_log(name) and name != file_name(mark.generation) { io.remove("{folder}/{name}") }
+    if generation_of(name) is some(generation) and is_unwanted(generation) {
+      io.remove("{folder}/{name}")
+    }
   }
 }
 

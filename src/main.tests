@@ -2,8 +2,10 @@
 import bytes { Bytes }
 import crc
 import random
+import tasks
 import server/scenarios {
-  CommandResult, read_file_bytes, remove_file, run_command, start_command, write_file,
+  CommandResult, check_all_or_nothing, check_concurrent, power_loss, read_file_bytes, remove_file,
+  run_command, start_command, write_file,
 }
 import ./box_score { BoxScore }
 import ./model { Model }
@@ -207,5 +209,109 @@ test "every answer matches a plain model, through corrections" (seed: u32) with 
       if next is some(changed) { expected = changed }
       if step % 12 == 0 { expect_same_as(expected) }
     }
+  })
+}
+
+const reads: List<Text> = ["game events", "game players", "game lineups", "game check"]
+const first_plays: List<Text> = ["home sub f for a", "home made b 2", "away made v 3"]
+
+// Leaves the log as full as it can be, so that the next correction compacts it.
+fn fill_log() {
+  _ = ok("apply", "amend 4 home made b 2\n".repeat(log.max_corrections))
+}
+
+// Leaves what killed commands would: a torn end on the log, and part of the next generation.
+fn leave_debris() {
+  saved = read_file_bytes("game/events.0") else panic("there's no log")
+  write_file("game/events.0", saved + saved[..saved.size - 1])
+  write_file("game/events.1", saved[..saved.size / 2])
+}
+
+// Each of these tries a kill, a power cut and a failing disk at every file operation, and then
+// again during the run that follows.
+test "whatever fails, a game is started or it isn't" with scenarios {
+  scenarios.run(main, autostart: false, () => check_all_or_nothing("game new", reads: reads))
+}
+
+test "whatever fails, the first event is all there or not at all" with scenarios {
+  scenarios.run(main, autostart: false, () => {
+    _ = ok("new")
+    check_all_or_nothing("game add {starters[0]}", reads: reads)
+  })
+}
+
+test "whatever fails, an addition is all there or not at all" with scenarios {
+  with_game(first_plays, () => check_all_or_nothing("game add home made f 3", reads: reads))
+}
+
+test "whatever fails, a batch of corrections is all there or not at all" with scenarios {
+  batch = "amend 3 home sub g for a\ninsert 5 home steal g\ndelete 4\n"
+  with_game(first_plays, () => check_all_or_nothing("game apply", input: batch, reads: reads))
+}
+
+test "whatever fails during a compaction, nothing is lost" with scenarios {
+  with_game(first_plays, () => {
+    fill_log()
+    check_all_or_nothing("game amend 3 home sub g for a", reads: reads)
+  })
+}
+
+test "whatever fails while an earlier kill is cleaned up, nothing is lost" with scenarios {
+  set_time_limit(120s)
+  with_game(first_plays, () => {
+    compacts = each(false, true)
+    if compacts { fill_log() }
+    before = ok("events")
+    leave_debris()
+    expect ok("events") == before
+
+    // If the disk won't remove a log that has been replaced, that's left to the next change.
+    replaced: List<Text> = if compacts { ["game/events.0"] } else { [] }
+    check_all_or_nothing("game delete 3", reads: reads, ignored_files: replaced)
+  })
+}
+
+table Concurrent | arguments: Str {
+  add            | "game add home foul f"
+  compact        | "game amend 3 home sub g for a"  // Whichever comes second is refused.
+  check          | "game check"
+  lineups        | "game lineups"
+}
+
+test "two commands at once act as if one ran after the other" (
+  first: Concurrent,
+  second: Concurrent,
+) with scenarios {
+  with_game(first_plays, () => {
+    fill_log()
+    check_concurrent(first.arguments, second.arguments, reads: reads)
+  })
+}
+
+test "of two commands that start one game, only one does" with scenarios {
+  scenarios.run(
+    main,
+    autostart: false,
+    () => check_concurrent("game new", "game new", reads: reads),
+  )
+}
+
+test "whatever fails, three scorekeepers at once lose nothing that was acknowledged"
+    with scenarios {
+  set_time_limit(120s)
+  with_game(first_plays, () => {
+    fill_log()
+    commands: List<Text> = ["add home foul b", "insert 4 away steal w", "add away block x"]
+    outcomes = simulate(() => tasks.map_index(3, at => run_command("game {commands[at]}")))
+    power_loss()
+
+    listed = ok("events").lines().map(line => "{line}")
+    for at, outcome in outcomes {
+      event = commands[at].words().list().last_items(3).join(" ")
+      expect listed.count(line => line.ends_with(event)) <= 1
+      if outcome.stdout.words().get(1) is some(id) { expect listed.has("{id} {event}") }
+    }
+
+    expect ok("check").starts_with("ok")
   })
 }

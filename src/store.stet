@@ -54,7 +54,7 @@ pub fn commit(folder: Path, requests: [Request]) -> List<Change> {
   claim before save_head(_, head) { last log.append returned mark and head.mark == mark }
 
   // An old log is only removed once the head that replaces it is on the disk.
-  claim before log.remove_others(_, mark) {
+  claim before log.remove_older(_, mark) {
     last save_head(_, head) returned _ and head.mark == mark
   }
 
@@ -85,7 +85,7 @@ pub fn commit(folder: Path, requests: [Request]) -> List<Change> {
   save_head(folder, head)
 
   // The change is committed whatever happens here, and the next one tries this again.
-  log.remove_others(folder, head.mark) catch e { Log.line("boxscore: an old log remains: {e}") }
+  log.remove_older(folder, head.mark) catch e { Log.line("boxscore: an old log remains: {e}") }
   batch
 }
 
@@ -96,7 +96,7 @@ fn lock(folder: Path, shared: Bool) -> io.Lock {
 }
 
 fn holds_game_files(folder: Path) -> Bool {
-  io.list_names(folder).any(name => name == "head" or log.is_log(name))
+  io.list_names(folder).any(name => name == "head" or log.generation_of(name) is not none)
 }
 
 // The file is a checksum of four bytes, and then the Head.

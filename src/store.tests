@@ -95,3 +95,13 @@ test "what an unfinished compaction left is ignored, and then cleared away" {
   expect io.list_names("game") == [kept, "events.txt", "head"]
   expect read_snapshot("game").game == game_of(["home foul b"])
 }
+
+test "a replaced log that wasn't removed is ignored, and then cleared away" {
+  start_game(["home foul a"])
+  replaced = io.read("game/events.0")
+  amend_often(log.max_corrections + 1, "home foul b")
+  io.save("game/events.0", replaced)
+  expect read_snapshot("game").game == game_of(["home foul b"])
+  _ = commit("game", [:add(event("home foul c"))])
+  expect io.list_names("game") == ["events.1", "head"]
+}
