@@ -1,0 +1,30 @@
+#!/bin/sh
+# Runs each command on a game of 200,000 events, which is some 400 times a real one.
+set -eu
+
+"$PROGRAM" game new
+awk 'BEGIN {
+  print "add home lineup a b c d e"
+  print "add away lineup v w x y z"
+  print "add away sub u for z"
+  for (i = 0; i < 50000; i++) {
+    print "add home sub f for a"
+    print "add home made f 2 assist b"
+    print "add home sub a for f"
+    print "add away made v 3"
+  }
+}' | "$PROGRAM" game apply | tail -n 1 | grep -qx 'added 200003'
+
+"$PROGRAM" game add home made a 1 | grep -qx 'added 200004'
+"$PROGRAM" game amend 3 away sub t for z | grep -qx 'amended 3'
+"$PROGRAM" game insert 4 home made a 3 | grep -qx 'inserted 200005'
+"$PROGRAM" game delete 5 | grep -qx 'deleted 5'
+
+# This many corrections cause a compaction.
+awk 'BEGIN { for (i = 1; i <= 100; i++) print "delete " 5 + 4 * i }' | "$PROGRAM" game apply > out
+test "$(ls game | tr '\n' ' ')" = 'events.1 head '
+
+"$PROGRAM" game check | grep -qx 'ok: the views equal a recomputation from 199,904 events'
+test "$("$PROGRAM" game events | wc -l)" -eq 199904
+"$PROGRAM" game players | grep -q '^home  f  *99798 '
+"$PROGRAM" game lineups | grep -q '^away  t v w x y .* 150000  *99802  *+50198$'
