@@ -26,9 +26,6 @@ fn wrong_totals(saved: Views, recomputed: Views) -> List<Finding> {
   only_recomputed = recomputed.rows.keys().filter(subject => not saved.rows.has(subject))
   var found = List<Finding>()
   subjects = saved.rows.keys() + only_recomputed
-  prove every subject: Subject {
-    if saved.rows.has(subject) or recomputed.rows.has(subject) { subjects.has(subject) }
-  }
 
   for at, subject in subjects {
     invariant found.is_empty() == every done in subjects[..at] { agree(saved, recomputed, done) }

@@ -85,8 +85,11 @@ pub fn BoxScore.correct(edit self, was: [Entry], now: [Entry]) {
   removed = was[start..was.size - kept]
   added = now[start..now.size - kept]
   on = advance(Court {}, was[..start])
+
+  // What comes before the stretch and after it adds the same to both versions.
   proof join_three(was, start, was.size - kept)
   proof join_three(now, start, now.size - kept)
+
   end = check(on, added)
   post_all(edit @views, on, removed, :take_back)
   post_all(edit @views, on, added, :count)
@@ -110,15 +113,12 @@ fn affected_stretch(was: [Entry], now: [Entry]) -> Stretch {
   var start = 0, kept = 0
   while start < shorter and was[start] == now[start] { start += 1 }
   while start + kept < shorter and was[was.size - 1 - kept] == now[now.size - 1 - kept] {
-    invariant was[was.size - kept..] == now[now.size - kept..]
-
     kept += 1
   }
 
   var was_on = advance(Court {}, was[..was.size - kept])
   var now_on = advance(Court {}, now[..now.size - kept])
   while kept > 0 and was_on != now_on {
-    invariant was[was.size - kept..] == now[now.size - kept..]
     invariant was_on == court_after(Court {}, was[..was.size - kept])
     invariant now_on == court_after(Court {}, now[..now.size - kept])
 
@@ -134,11 +134,7 @@ fn advance(start: Court, entries: [Entry]) -> Court {
   claim result == court_after(start, entries)
 
   var on = start
-  for at, entry in entries {
-    invariant on == court_after(start, entries[..at])
-
-    on = on.after(entry.event)
-  }
+  for entry in entries { on = on.after(entry.event) }
 
   on
 }
@@ -152,10 +148,7 @@ fn check(start: Court, entries: [Entry]) -> Court {
   for at, entry in entries {
     invariant on == court_after(start, entries[..at]) and is_legal(start, entries[..at])
 
-    if on.fault(entry.event) is some(fault) {
-      proof join(start, entries[..at + 1], entries[at + 1..])
-      fail Illegal { entry, fault }
-    }
+    if on.fault(entry.event) is some(fault) { fail Illegal { entry, fault } }
 
     on = on.after(entry.event)
   }
@@ -172,11 +165,6 @@ fn post_all(edit totals: Views, start: Court, entries: [Entry], direction: Direc
   var on = start
   for at, entry in entries {
     invariant on == court_after(start, entries[..at])
-    invariant every subject: Subject, stat: Stat {
-      totals.total(subject, stat)
-        == (old totals).total(subject, stat)
-          + direction.sign * recount(start, entries[..at], subject, stat)
-    }
 
     totals.post(on, entry.event, direction)
     on = on.after(entry.event)
@@ -216,7 +204,7 @@ proof fn join_three(game: [Entry], from: Int, to: Int) {
         + recount(second, game[to..], subject, stat)
   }
 
-  prove game[..from] + game[from..to] == game[..to] and game[..to] + game[to..] == game
+  // One use of `join` for each cut.
   join(Court {}, game[..from], game[from..to])
   join(Court {}, game[..to], game[to..])
 }

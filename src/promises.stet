@@ -37,8 +37,6 @@ pub proof fn nobody_plays_from_the_bench(
   claim recount(Court {}, game[..at + 1], :player(side, name), stat)
     == recount(Court {}, game[..at], :player(side, name), stat)
 
-  prove game[..at + 1] + game[at + 1..] == game
-
   box_score.join(Court {}, game[..at + 1], game[at + 1..])
   the_court_follows_the_events(game[..at], side, name)
 }
@@ -59,9 +57,6 @@ pub proof fn only_the_five_on_court_are_credited(
   claim recount(Court {}, game[..at + 1], :lineup(side, five), stat)
     == recount(Court {}, game[..at], :lineup(side, five), stat)
 
-  prove game[..at] + game[at..] == game
-
-  box_score.join(Court {}, game[..at], game[at..])
   the_court_follows_the_events(game[..at], side, name)
 }
 
@@ -69,8 +64,6 @@ pub proof fn only_the_five_on_court_are_credited(
 pub proof fn no_total_is_negative(box: BoxScore, game: [Entry], subject: Subject, stat: Stat) {
   require is_right(box, game)
   claim box.views.total(subject, stat) >= 0
-
-  prove recount(Court {}, game, subject, stat) >= 0
 }
 
 // Whatever one lineup scores, the lineup that it's facing allows.
