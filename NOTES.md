@@ -16,3 +16,21 @@
 4. Nobody is credited with a play while they're off the court.
 5. When I correct a substitution, the later plays move to the lineups that were really playing.
 6. Recording an event doesn't replay the game's history.
+
+## Other rules that a user would notice
+- Names are compared exactly as they're typed. The same name on both sides is two players.
+- There's no roster, clock or foul limit. Any new name can come on, and minutes aren't counted.
+- A play is refused until both sides have a lineup.
+- A correction is also refused if a later substitution would take off someone who isn't on the court,
+  or bring on someone who is.
+- Nobody assists their own basket, or a free throw.
+- An event keeps its id through corrections and compactions, and a deleted event's id isn't used again.
+- A player or a lineup whose totals are all zero isn't listed. A lineup's names are listed in byte order.
+- In a batch, only the game that's left at the end has to be legal. Blank lines and lines that begin
+  with # are skipped. The last line needs its newline, so that input which was cut short in the middle
+  of a line is refused.
+- A command that's killed before it acknowledges, or that says "may or may not have been saved", has
+  made all of its change or none. Look at `events` before repeating an `add` or an `insert`.
+- Damage to committed bytes is reported, and never repaired or skipped. `add` doesn't read the log, so
+  it only notices one that's short or missing. `events`, `check` and corrections notice the rest.
+- If a replaced log can't be removed, the change still succeeds, with a warning.
