@@ -182,32 +182,44 @@ fn printed_rows(command: Str) -> List<Text> {
 }
 
 fn expect_same_as(expected: Model) {
-  game = model.replay(expected.lines) else panic("the model holds an illegal game")
+  game = model.replay(expected.lines)
+  count = expected.lines.size.with_noun("event", "events")
   expect ok("events") == expected.lines.map(line => "{line.id} {line.text}\n").join("")
   expect printed_rows("players") == game.printed(1)
   expect printed_rows("lineups") == game.printed(5)
-  expect ok("check").starts_with("ok")
+  expect ok("check") == "ok: the views equal a recomputation from {count}\n"
 }
 
-test "every answer matches a plain model, through corrections" (seed: u32) with scenarios {
+// Makes a batch of changes in the model, and returns how the program has to answer it.
+fn answer_of(edit expected: Model, batch: [Text]) -> CommandResult {
+  stdout = expected.apply(batch) catch refusal { return failure(1, "refused: {refusal.reason}") }
+  CommandResult { stdout }
+}
+
+test "every answer matches a plain model, after every change" (seed: u32) with scenarios {
   set_time_limit(120s)
   scenarios.run(main, autostart: false, () => {
     _ = ok("new")
     var rng = random.new(seed), expected = Model {}
-    for step in 1..=48 {
+    for _ in 0..48 {
       var batch = List<Text>()
       for _ in 0..=rng.below(4) / 2 { batch.push(expected.random_request(edit rng)) }
 
-      // Now and then, amend an event to itself often enough to compact the log.
+      // Now and then, amend an event to itself often enough to fill the log. It's compacted by this
+      // batch or by the next correction.
       if rng.below(16) == 0 and expected.lines.last() is some(line) {
         batch = List.filled(log.max_corrections, "amend {line.id} {line.text}") + batch
       }
 
-      outcome = run_command("game apply", input: batch.join("\n") + "\n")
-      next = expected.after(batch)
-      expect outcome.exit_code == if next is none { 1 } else { 0 }
-      if next is some(changed) { expected = changed }
-      if step % 12 == 0 { expect_same_as(expected) }
+      // A request that's alone usually goes through its own command.
+      outcome = if batch is [request] and rng.below(4) > 0 {
+        run_command("game {request}")
+      } else {
+        run_command("game apply", input: batch.join("\n") + "\n")
+      }
+
+      expect outcome == answer_of(edit expected, batch)
+      expect_same_as(expected)
     }
   })
 }

@@ -12,27 +12,41 @@ pub data Replay {
   counts: Map<(Text, Text), Int> = Map(),
 }
 
-// Returns the model after a batch, or none if the batch has to be refused.
-pub fn Model.after(self, batch: [Text]) -> Model? {
-  var lines = copy @lines, next_id = @next_id
+pub data Refusal { reason: Text }
+
+// Makes a batch of changes, and returns their acknowledgments. One that's refused changes nothing.
+pub fn Model.apply(edit self, batch: [Text]) -> Text {
+  var lines = copy @lines, next_id = @next_id, printed = ""
   for request in batch {
     words = request.words().list()
     if words[0] == "add" {
       lines.push(Line { id: next_id, text: as_listed(words[1..]) })
+      printed.add("added {next_id}\n")
     } else {
-      at = try lines.find_where(line => "{line.id}" == words[1])
+      at = lines.find_where(line => "{line.id}" == words[1])
+        else fail Refusal { reason: "there's no event {words[1]}" }
       match words[0] {
-        "insert" => lines.insert(at, Line { id: next_id, text: as_listed(words[2..]) })
-        "amend" => lines[at].text = as_listed(words[2..])
-        else => _ = lines.remove(at)
+        "insert" => {
+          lines.insert(at, Line { id: next_id, text: as_listed(words[2..]) })
+          printed.add("inserted {next_id}\n")
+        }
+        "amend" => {
+          lines[at].text = as_listed(words[2..])
+          printed.add("amended {words[1]}\n")
+        }
+        else => {
+          _ = lines.remove(at)
+          printed.add("deleted {words[1]}\n")
+        }
       }
     }
 
     if words[0] is "add" | "insert" { next_id += 1 }
   }
 
-  _ = try replay(lines)
-  Model { lines, next_id }
+  _ = replay(lines)
+  self = Model { lines, next_id }
+  printed
 }
 
 // A lineup's names are listed in order, however they were typed.
@@ -40,8 +54,12 @@ fn as_listed(words: [Str]) -> Text {
   if words[1] == "lineup" { (words[..2] + words[2..].sorted()).join(" ") } else { words.join(" ") }
 }
 
-// Returns none if the game couldn't have happened.
-pub fn replay(lines: [Line]) -> Replay? {
+fn Line.refusal(self, reason: Str) -> Refusal {
+  Refusal { reason: "{reason} at event {@id} ({@text})" }
+}
+
+// Fails at the first event that couldn't have happened.
+pub fn replay(lines: [Line]) -> Replay {
   var game = Replay {}
   for line in lines {
     words = line.text.words().map(word => "{word}")
@@ -51,18 +69,24 @@ pub fn replay(lines: [Line]) -> Replay? {
     if verb == "lineup" {
       game.on_court[side] = words[2..].sorted()
     } else if verb == "sub" {
-      if five.has(name) or not five.has(words[4]) { return none }
+      if five.is_empty() { fail line.refusal("{side} would have no lineup") }
+      if not five.has(words[4]) { fail line.refusal("{words[4]} would be off the court") }
+      if five.has(name) { fail line.refusal("{name} would already be on the court") }
       game.on_court[side] = (five.filter(each => each != words[4]) + [name]).sorted()
     } else {
-      if not five.has(name) or game.on_court[other].is_empty() { return none }
+      for team, names in game.on_court {
+        if names.is_empty() { fail line.refusal("{team} would have no lineup") }
+      }
+
+      if not five.has(name) { fail line.refusal("{name} would be off the court") }
       game.count(side, [name], if words.size > 3 { "{verb} {words[3]}" } else { verb }, 1)
       if words.size == 6 {
-        if not five.has(words[5]) { return none }
+        if not five.has(words[5]) { fail line.refusal("{words[5]} would be off the court") }
         game.count(side, [words[5]], "assist", 1)
       }
 
       if verb == "made" {
-        points = try words[3].to_int()
+        points = words[3].to_int() else panic("a shot has its points")
         game.count(side, five, "for", points)
         game.count(other, copy game.on_court[other], "against", points)
       }
@@ -115,7 +139,7 @@ pub fn Model.random_request(self, edit rng: random.Rng) -> Text {
 
 fn Model.random_event(self, edit rng: random.Rng) -> Text {
   side = ["home", "away"][rng.below(2)]
-  game = replay(@lines) else panic("the model holds an illegal game")
+  game = replay(@lines) catch _ { panic("the model holds an illegal game") }
 
   // Both sides use the same names. Those on the court usually come first.
   var names: List<Text> = ["a", "b", "c", "d", "e", "f", "g"]
