@@ -16,14 +16,58 @@ pub Change is Bytes { is_saved = true }
 
 pub data NoSuchEvent { id: Id }
 
+// What was asked for, whichever id it got.
+pub spec fn request_for(change: Change) -> Request {
+  match change {
+    :added(entry) => :add(entry.event)
+    :inserted(before, entry) => :insert(before, entry.event)
+    :amended(entry) => :amend(entry.id, entry.event)
+    :deleted(id) => :delete(id)
+  }
+}
+
+// Whether these are the changes that were asked for, in order.
+pub spec fn carries_out(batch: [Change], requests: [Request]) -> Bool {
+  batch.size == requests.size
+    and every at in 0..batch.size { request_for(batch[at]) == requests[at] }
+}
+
+// The id that a change gives to a new event, if it makes one.
+pub spec fn given_id(change: Change) -> Id? {
+  match change {
+    :added(entry) | :inserted(_, entry) => entry.id
+    :amended(_) | :deleted(_) => none
+  }
+}
+
+// Whether the changes give out the ids `from..to`, one after another.
+pub spec fn gives_ids(history: [Change], from: Int, to: Int) -> Bool {
+  claim if result { from <= to }
+
+  last = history.last() else return from == to
+  earlier = history[..history.size - 1]
+  id = given_id(last) else return gives_ids(earlier, from, to)
+  id == to - 1 and gives_ids(earlier, from, to - 1)
+}
+
 // Gives each new event the next id.
 pub fn number(requests: [Request], edit next_id: Id) -> List<Change> {
-  requests.map(request => match request {
-    :add(event) => Change.added(new_entry(event, edit next_id))
-    :insert(before, event) => :inserted(before, new_entry(event, edit next_id))
-    :amend(id, event) => :amended(Entry { id, event })
-    :delete(id) => :deleted(id)
-  })
+  claim carries_out(result, requests)
+  claim gives_ids(result, old next_id, next_id)
+
+  var batch = List<Change>()
+  for at, request in requests {
+    invariant carries_out(batch, requests[..at]) and gives_ids(batch, old next_id, next_id)
+
+    batch.push(match request {
+      :add(event) => :added(new_entry(event, edit next_id))
+      :insert(before, event) => :inserted(before, new_entry(event, edit next_id))
+      :amend(id, event) => :amended(Entry { id, event })
+      :delete(id) => :deleted(id)
+    })
+  }
+
+  batch
 }
 
 fn new_entry(event: Event, edit next_id: Id) -> Entry {
@@ -31,27 +75,50 @@ fn new_entry(event: Event, edit next_id: Id) -> Entry {
   Entry { id: next_id - 1, event }
 }
 
-pub fn apply(edit game: List<Entry>, take change: Change) {
-  // A change touches only the event that it names, and keeps the others in order.
-  claim if fails { game == old game }
-  claim match old change {
-    :added(entry) => succeeds and game == old game + [entry]
-    :inserted(before, entry) => if place_of(old game, before) is some(at) {
-      succeeds and game == (old game)[..at] + [entry] + (old game)[at..]
-    } else {
-      fails
+// Whether the game has the event that the change names.
+pub spec fn can_apply(game: [Entry], change: Change) -> Bool {
+  match change {
+    :added(_) => true
+    :inserted(id, _) | :deleted(id) => place_of(game, id) is not none
+    :amended(entry) => place_of(game, entry.id) is not none
+  }
+}
+
+// A change touches only the event that it names, and keeps the others in order.
+pub spec fn applied(game: [Entry], change: Change) -> [Entry] {
+  match change {
+    :added(entry) => game + [entry]
+    :inserted(before, entry) => {
+      at = place_of(game, before) else return game
+      game[..at] + [entry] + game[at..]
     }
-    :amended(entry) => if place_of(old game, entry.id) is some(at) {
-      succeeds and game == (old game).with_item_at(at, entry)
-    } else {
-      fails
+    :amended(entry) => {
+      at = place_of(game, entry.id) else return game
+      game.with_item_at(at, entry)
     }
-    :deleted(id) => if place_of(old game, id) is some(at) {
-      succeeds and game == (old game).without(at)
-    } else {
-      fails
+    :deleted(id) => {
+      at = place_of(game, id) else return game
+      game.without(at)
     }
   }
+}
+
+// The game that these changes make of `start`.
+pub spec fn replayed(start: [Entry], history: [Change]) -> [Entry] {
+  last = history.last() else return start
+  applied(replayed(start, history[..history.size - 1]), last)
+}
+
+// Whether each change names an event that's there when its turn comes.
+pub spec fn can_replay(start: [Entry], history: [Change]) -> Bool {
+  last = history.last() else return true
+  earlier = history[..history.size - 1]
+  can_replay(start, earlier) and can_apply(replayed(start, earlier), last)
+}
+
+pub fn apply(edit game: List<Entry>, take change: Change) {
+  claim succeeds == can_apply(old game, change)
+  claim game == if succeeds { applied(old game, change) } else { old game }
 
   match take change {
     :added(entry) => game.push(entry)
