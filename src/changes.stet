@@ -131,9 +131,36 @@ pub fn apply(edit game: List<Entry>, take change: Change) {
   }
 }
 
+// The changes that record these entries, in order.
+pub fn additions(entries: [Entry]) -> List<Change> {
+  claim can_replay([], result) and replayed([], result) == entries
+
+  added = entries.map(entry => Change.added(entry))
+  proof additions_append([], added, entries)
+  added
+}
+
+proof fn additions_append(start: [Entry], batch: [Change], entries: [Entry]) {
+  require batch.size == entries.size, every at in 0..batch.size { batch[at] == :added(entries[at]) }
+  claim can_replay(start, batch) and replayed(start, batch) == start + entries
+
+  if batch.size > 0 {
+    additions_append(start, batch[..batch.size - 1], entries[..entries.size - 1])
+  }
+}
+
 spec fn place_of(game: [Entry], id: Id) -> Int? { game.find_last_where(entry => entry.id == id) }
 
 // It looks from the end, since most corrections are of recent events.
 fn find(game: [Entry], id: Id) -> Int {
   game.find_last_where(entry => entry.id == id) else fail NoSuchEvent { id }
+}
+
+// A history can be cut anywhere: all that its second part needs from the first is the game.
+pub proof fn join(start: [Entry], first: [Change], second: [Change]) {
+  claim replayed(start, first + second) == replayed(replayed(start, first), second)
+  claim can_replay(start, first + second)
+    == (can_replay(start, first) and can_replay(replayed(start, first), second))
+
+  if second.size > 0 { join(start, first, second[..second.size - 1]) }
 }

@@ -5,7 +5,7 @@
 import bytes
 import crc
 import io
-import ./changes { Change }
+import ./changes { Change, can_replay, replayed }
 import ./events { Entry }
 
 // Reading a log searches the game once for each correction, so it's compacted past this many.
@@ -17,7 +17,29 @@ pub data Mark { generation: Size = 0, size: Size = 0, checksum: u32 = 0, correct
 // A file doesn't hold what was committed. No kill or power cut can cause this.
 pub data Damaged { file: Text }
 
+// The bytes that these changes are written as.
+pub spec fn records_of(history: [Change]) -> [u8] {
+  last = history.last() else return []
+  records_of(history[..history.size - 1]) + bytes.written(last)
+}
+
+// Whether the mark commits exactly these changes, if its file begins with their records.
+pub spec fn Mark.covers(self, history: [Change]) -> Bool {
+  @size == records_of(history).size
+    and @checksum == crc.crc32c_of(0, records_of(history))
+    and can_replay([], history)
+}
+
+// Whether the mark commits exactly these changes, and every read of its file has found them there.
+pub spec fn holds(folder: Path, mark: Mark, history: [Change]) -> Bool {
+  mark.covers(history) and any contents: [u8] {
+    records_of(history).is_prefix_of(contents) and io.holds(mark.path(folder).display(), contents)
+  }
+}
+
 fn file_name(generation: Size) -> Text { "events.{generation}" }
+
+pub fn Mark.path(self, folder: Path) -> Path { "{folder}/{file_name(@generation)}" }
 
 // Returns none if the file isn't a log.
 pub fn generation_of(name: Str) -> u64? { (try name.strip_prefix("events.")).to_u64() }
@@ -27,16 +49,35 @@ fn Mark.damage(self) -> Damaged { Damaged { file: file_name(@generation) } }
 // Clears away what was never committed, writes changes after the mark, and returns the mark that
 // would commit them.
 pub fn append(folder: Path, mark: Mark, added: [Change]) -> Mark {
-  claim before io.File.resize(_, size) { size == mark.size }
-  claim before io.File.write_at(_, at, _) { at == mark.size }
+  // The mark's file is left with its committed part, and then the records of the changes.
+  spec name = mark.path(folder).display()
+  claim before io.File.resize(file, size) {
+    file.name == name and size == mark.size and not io.File.write_at called
+  }
+
+  claim before io.File.write_at(file, at, records) {
+    file.name == name and at == mark.size and records == records_of(added)
+  }
+
+  // Both the records and the file's name are on the disk when it returns.
   claim if succeeds { io.File.sync returned _ }
-  claim before io.File.sync(_) { io.File.write_at returned _ }
+  claim before io.File.sync(file) { file.name == name and io.File.write_at returned _ }
+  claim before io.open_to_write(_, _, durable) { durable }
 
-  var records = List<u8>()
-  for change in added { bytes.encode_to(change, edit records) }
+  claim if succeeds { result.generation == mark.generation }
+  claim every history: [Change] {
+    if succeeds and mark.covers(history) and can_replay(replayed([], history), added) {
+      result.covers(history + added)
+    }
+  } by {
+    records_join(history, added)
+    changes.join([], history, added)
+    checksums_join(records_of(history), records_of(added))
+  }
 
+  records = encode(added)
   file = io.open_to_write(
-    "{folder}/{file_name(mark.generation)}",
+    mark.path(folder),
     create: mark.size == 0,
   ) catch io.Error { reason: :missing, .. } {
     fail mark.damage()
@@ -63,9 +104,15 @@ pub fn Mark.corrections_with(self, added: [Change]) -> Size {
 // Writes the game as it stands to the next generation's file, and returns the mark that would
 // commit that. The old file is left alone, since it's the committed one until then.
 pub fn compact(folder: Path, mark: Mark, game: [Entry]) -> Mark {
-  claim before append(_, start, _) { start.generation > mark.generation }
+  claim before append(to, start, added) {
+    to == folder
+      and start.generation > mark.generation
+      and start.covers([])
+      and can_replay([], added)
+      and replayed([], added) == game
+  }
 
-  append(folder, Mark { generation: mark.generation + 1 }, game.map(entry => Change.added(entry)))
+  append(folder, Mark { generation: mark.generation + 1 }, changes.additions(game))
 }
 
 // Removes the logs that compactions have replaced.
@@ -83,19 +130,100 @@ fn remove_logs(folder: Path, is_unwanted: fn(u64) -> Bool) {
 
 // Returns the game's events as they stand at the mark.
 pub fn read(folder: Path, mark: Mark) -> List<Entry> {
-  if mark.size == 0 { return [] }
-  file = io.open("{folder}/{file_name(mark.generation)}") catch io.Error { reason: :missing, .. } {
-    fail mark.damage()
+  claim never uses files except [files.read]
+
+  // What was appended reads back, unless the disk reports an error.
+  claim every history: [Change] {
+    if holds(folder, mark, history) {
+      if succeeds {
+        result == replayed([], history)
+      } else {
+        io.open failed _ or io.File.read_exact failed _
+      }
+    }
   }
+
+  if mark.size == 0 { return [] }
+  file = io.open(mark.path(folder)) catch io.Error { reason: :missing, .. } { fail mark.damage() }
 
   records = file.read_exact(0, mark.size) else fail mark.damage()
   if crc.crc32c(0, records) != mark.checksum { fail mark.damage() }
+  replay(records) else fail mark.damage()
+}
+
+fn encode(added: [Change]) -> List<u8> {
+  claim result == records_of(added)
+
+  var records = List<u8>()
+  for change in added { bytes.encode_to(change, edit records) }
+  records
+}
+
+// Returns none if these aren't the records of a game.
+fn replay(records: [u8]) -> List<Entry>? {
+  claim every history: [Change] {
+    if records == records_of(history) and can_replay([], history) {
+      result is some(game) and game == replayed([], history)
+    }
+  }
 
   var game = List<Entry>(), at = 0
+  spec var count = 0
   while at < records.size {
-    change = bytes.try_decode_at<Change>(records, edit at) else fail mark.damage()
-    changes.apply(edit game, change) catch _ { fail mark.damage() }
+    invariant count >= 0
+    invariant every history: [Change] {
+      if records == records_of(history) and can_replay([], history) {
+        count <= history.size
+          and at == records_of(history[..count]).size
+          and game == replayed([], history[..count])
+      }
+    }
+
+    prove every history: [Change] {
+      if records == records_of(history) and can_replay([], history) {
+        count < history.size
+          and bytes.fits(history[count])
+          and at + bytes.written(history[count]).size <= records.size
+          and records[at..at + bytes.written(history[count]).size] == bytes.written(history[count])
+          and changes.can_apply(game, history[count])
+      }
+    } by {
+      record_at(history, count)
+    }
+
+    change = try bytes.try_decode_at<Change>(records, edit at)
+    changes.apply(edit game, change) catch _ { return none }
+    spec count += 1
   }
 
   game
+}
+
+proof fn records_join(first: [Change], second: [Change]) {
+  claim records_of(first + second) == records_of(first) + records_of(second)
+
+  if second.size > 0 { records_join(first, second[..second.size - 1]) }
+}
+
+// Each change has a record, which comes just after those of the changes before it.
+proof fn record_at(history: [Change], at: Int) {
+  require 0 <= at < history.size, can_replay([], history)
+
+  spec start = records_of(history[..at]).size
+  spec record = bytes.written(history[at])
+  claim record.size > 0 and bytes.fits(history[at])
+  claim start + record.size <= records_of(history).size
+  claim records_of(history)[start..start + record.size] == record
+  claim changes.can_apply(replayed([], history[..at]), history[at])
+
+  records_join(history[..at + 1], history[at + 1..])
+  changes.join([], history[..at + 1], history[at + 1..])
+}
+
+proof fn checksums_join(first: [u8], second: [u8]) {
+  claim crc.crc32c_of(crc.crc32c_of(0, first), second) == crc.crc32c_of(0, first + second)
+
+  both = first + second
+  crc.register_after_prefix(0xffff_ffff, 0x82f6_3b78, both, first.size, first.size)
+  crc.register_after_split(0xffff_ffff, 0x82f6_3b78, both, first.size, second.size)
 }

@@ -1,9 +1,8 @@
 import system { FakeDisk }
+import ./changes { additions }
 import ./samples { game_of }
 
 with Fs, Disk, FileInfo, FileControl = FakeDisk.new()
-
-fn additions(game: [Entry]) -> List<Change> { game.map(entry => Change.added(entry)) }
 
 test "a log reads as it stood at each mark" {
   game = game_of(["home foul a"])
@@ -44,4 +43,11 @@ test "a log that's short or missing is neither read nor added to" {
 
   expect read(".", mark) fails Damaged { .. }
   expect append(".", mark, [:deleted(1)]) fails Damaged { .. }
+}
+
+test "records that have the right checksum but aren't a game are damage" {
+  records = each(bytes.encode(Change.deleted(1)), [0xff])
+  io.save("events.0", records)
+  mark = Mark { size: records.size, checksum: crc.crc32c(0, records) }
+  expect read(".", mark) fails Damaged { file: "events.0" }
 }
