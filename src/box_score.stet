@@ -64,7 +64,9 @@ pub fn BoxScore.record(edit self, entries: [Entry]) {
   }
 
   claim every past: [Entry] {
-    if succeeds and is_right(old self, past) { is_right(self, past + entries) }
+    if is_right(old self, past) {
+      if succeeds { is_right(self, past + entries) } else { not is_legal(Court {}, past + entries) }
+    }
   } by {
     join(Court {}, past, entries)
   }

@@ -105,6 +105,8 @@ pub spec fn applied(game: [Entry], change: Change) -> [Entry] {
 
 // The game that these changes make of `start`.
 pub spec fn replayed(start: [Entry], history: [Change]) -> [Entry] {
+  claim result.size <= start.size + history.size
+
   last = history.last() else return start
   applied(replayed(start, history[..history.size - 1]), last)
 }
@@ -131,6 +133,31 @@ pub fn apply(edit game: List<Entry>, take change: Change) {
   }
 }
 
+// Makes each change in turn.
+pub fn apply_all(edit game: List<Entry>, batch: [Change]) {
+  claim succeeds == can_replay(old game, batch)
+  claim if succeeds { game == replayed(old game, batch) }
+
+  for at, change in batch {
+    invariant can_replay(old game, batch[..at]) and game == replayed(old game, batch[..at])
+
+    proof join(old game, batch[..at + 1], batch[at + 1..])
+    apply(edit game, change)
+  }
+}
+
+// The entries that a batch of nothing but additions puts at the end of any game.
+pub fn added_entries(batch: [Change]) -> List<Entry> {
+  proved require every change in batch { change is :added(_) }
+  claim every game: [Entry] {
+    can_replay(game, batch) and replayed(game, batch) == game + result
+  } by {
+    additions_append(game, batch, result)
+  }
+
+  batch.map(change => if change is :added(entry) { entry } else { never })
+}
+
 // The changes that record these entries, in order.
 pub fn additions(entries: [Entry]) -> List<Change> {
   claim can_replay([], result) and replayed([], result) == entries
@@ -154,6 +181,17 @@ spec fn place_of(game: [Entry], id: Id) -> Int? { game.find_last_where(entry => 
 // It looks from the end, since most corrections are of recent events.
 fn find(game: [Entry], id: Id) -> Int {
   game.find_last_where(entry => entry.id == id) else fail NoSuchEvent { id }
+}
+
+// Numbering carries on from one batch to the next.
+pub proof fn join_ids(first: [Change], second: [Change], from: Int, middle: Int, to: Int) {
+  require gives_ids(first, from, middle), gives_ids(second, middle, to)
+  claim gives_ids(first + second, from, to)
+
+  if second.last() is some(last) {
+    earlier_to = if given_id(last) is none { to } else { to - 1 }
+    join_ids(first, second[..second.size - 1], from, middle, earlier_to)
+  }
 }
 
 // A history can be cut anywhere: all that its second part needs from the first is the game.

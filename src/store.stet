@@ -7,14 +7,34 @@
 import bytes { Bytes }
 import crc
 import io
-import ./box_score { BoxScore, Illegal }
-import ./changes { Change, NoSuchEvent, Request }
+import ./box_score { BoxScore, Illegal, is_legal, is_right }
+import ./changes { Change, NoSuchEvent, Request, can_replay, carries_out, gives_ids, replayed }
+import ./court { Court }
 import ./events { Entry, Id }
 import ./log { Damaged }
 
 data Head { mark: log.Mark = log.Mark {}, next_id: Id = 1, box: BoxScore = BoxScore {} }
 
 Head is Bytes { is_saved = true }
+
+// Whether the head is right for a game whose committed changes are `past`, when its log holds
+// `logged`. Those two differ once the log has been compacted, but they make the same game.
+spec fn Head.stands_for(self, past: [Change], logged: [Change]) -> Bool {
+  game = replayed([], past)
+  can_replay([], past)
+    and @mark.covers(logged)
+    and replayed([], logged) == game
+    and is_right(@box, game)
+    and gives_ids(past, 1, @next_id)
+}
+
+// The same of the head that was read from the folder, and of what was read from its log.
+spec fn was_found(folder: Path, past: [Change], logged: [Change]) -> Bool {
+  last read_head(from) returned head
+    and from == folder
+    and head.stands_for(past, logged)
+    and log.holds(folder, head.mark, logged)
+}
 
 pub type WrongFolder = holds_no_game | holds_a_game
 
@@ -53,6 +73,50 @@ pub fn commit(folder: Path, requests: [Request]) -> List<Change> {
   claim if succeeds { io.save returned _ }
   claim before save_head(_, head) { last log.append returned mark and head.mark == mark }
 
+  // So that the calls which these claims name are the only ones.
+  claim read_head.calls.size <= 1 and changes.number.calls.size <= 1
+  claim log.append.calls.size <= 1 and save_head.calls.size <= 1
+
+  // The changes either follow the committed ones, or the whole game goes to a later generation.
+  claim before log.append(to, start, _) {
+    to == folder
+      and last read_head(from) returned head
+      and from == folder
+      and (start == head.mark or start.generation > head.mark.generation)
+  }
+
+  // If the folder was right, the new head is right for the old changes followed by the new ones,
+  // and for what its log then holds.
+  claim before save_head(to, head) {
+    to == folder
+      and last read_head(_) returned was
+      and last changes.number(_, _) returned batch
+      and last log.append(_, start, added) returned _
+      and every past: [Change], logged: [Change] {
+        if was_found(folder, past, logged) {
+          head.stands_for(past + batch, if start == was.mark { logged + added } else { added })
+        }
+      }
+  }
+
+  // The changes that it reports are those, and they're the ones that were asked for.
+  claim if succeeds { last changes.number(_, _) returned batch and result == batch }
+  claim if succeeds { carries_out(result, requests) }
+
+  // They're only refused if they name a missing event or leave an illegal game, and then nothing is
+  // written.
+  claim if fails NoSuchEvent(_) or fails Illegal(_) {
+    log.append never called
+      and save_head never called
+      and last changes.number(_, _) returned batch
+      and carries_out(batch, requests)
+      and every past: [Change], logged: [Change] {
+        if was_found(folder, past, logged) {
+          not (can_replay([], past + batch) and is_legal(Court {}, replayed([], past + batch)))
+        }
+      }
+  }
+
   // An old log is only removed once the head that replaces it is on the disk.
   claim before log.remove_older(_, mark) {
     last save_head(_, head) returned _ and head.mark == mark
@@ -66,15 +130,41 @@ pub fn commit(folder: Path, requests: [Request]) -> List<Change> {
 
   _lock = lock(folder, shared: false)
   var head = read_head(folder)
+  spec first_id = head.next_id
+  spec first_box = head.box
   batch = changes.number(requests, edit head.next_id)
+  prove every past: [Change] {
+    replayed([], past + batch) == replayed(replayed([], past), batch)
+      and can_replay([], past + batch)
+        == (can_replay([], past) and can_replay(replayed([], past), batch))
+      and if gives_ids(past, 1, first_id) { gives_ids(past + batch, 1, head.next_id) }
+  } by {
+    changes.join([], past, batch)
+    if gives_ids(past, 1, first_id) { changes.join_ids(past, batch, 1, first_id, head.next_id) }
+  }
+
   if requests.all(request => request is :add(_)) {
-    head.box.record(batch.filter_map(change => if change is :added(entry) { entry } else { none }))
+    entries = changes.added_entries(batch)
+    prove every past: [Change] { replayed([], past + batch) == replayed([], past) + entries }
+    head.box.record(entries)
+    prove every past: [Change] {
+      if is_right(first_box, replayed([], past)) { is_right(head.box, replayed([], past + batch)) }
+    }
+
     head.mark = log.append(folder, head.mark, batch)
   } else {
     was = log.read(folder, head.mark)
     var now = copy was
-    for change in batch { changes.apply(edit now, change) }
+    changes.apply_all(edit now, batch)
     head.box.correct(was, now)
+    prove every past: [Change], logged: [Change] {
+      if was_found(folder, past, logged) { was == replayed([], past) }
+    }
+
+    prove every past: [Change], logged: [Change] {
+      if was_found(folder, past, logged) { is_right(head.box, replayed([], past + batch)) }
+    }
+
     head.mark = if head.mark.corrections_with(batch) > log.max_corrections {
       log.compact(folder, head.mark, now)
     } else {
