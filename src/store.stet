@@ -46,6 +46,12 @@ pub data Snapshot { game: List<Entry>, box: BoxScore }
 
 // Starts a game that has no events.
 pub fn create(folder: Path) {
+  claim before save_head(to, head) {
+    to == folder and head.stands_for([], []) and last holds_game_files(folder) returned false
+  }
+
+  claim if succeeds { save_head returned _ }
+
   io.make_folders(folder)
   _lock = lock(folder, shared: false)
   if holds_game_files(folder) { fail WrongFolder.holds_a_game }
@@ -55,12 +61,23 @@ pub fn create(folder: Path) {
 // Reads the saved views, and none of the events.
 pub fn read_box_score(folder: Path) -> BoxScore {
   claim log.read never called
+  claim if succeeds {
+    last read_head(from) returned head and from == folder and identical(result, head.box)
+  }
 
   _lock = lock(folder, shared: true)
   read_head(folder).box
 }
 
 pub fn read_snapshot(folder: Path) -> Snapshot {
+  claim if succeeds {
+    last read_head(from) returned head and from == folder and identical(result.box, head.box)
+  }
+
+  claim every past: [Change], logged: [Change] {
+    if succeeds and was_found(folder, past, logged) { result.game == replayed([], past) }
+  }
+
   _lock = lock(folder, shared: true)
   head = read_head(folder)
   Snapshot { game: log.read(folder, head.mark), box: head.box }
@@ -189,16 +206,41 @@ fn holds_game_files(folder: Path) -> Bool {
   io.list_names(folder).any(name => name == "head" or log.generation_of(name) is not none)
 }
 
+fn head_path(folder: Path) -> Path { "{folder}/head" }
+
 // The file is a checksum of four bytes, and then the Head.
+spec fn is_file_of(head: Head, saved: [u8]) -> Bool {
+  saved.size >= 4
+    and little_endian(saved[..4]) == crc.crc32c_of(0, saved[4..])
+    and bytes.spells(saved[4..], head)
+}
+
 fn save_head(folder: Path, head: Head) {
+  claim before io.save(path, saved, durable) {
+    path == head_path(folder) and is_file_of(head, saved) and durable
+  }
+
+  claim if succeeds { io.save returned _ }
+
   body = bytes.encode(head)
-  io.save("{folder}/head", concat([crc.crc32c(0, body).le_bytes(), body])) catch error {
+  io.save(head_path(folder), concat([crc.crc32c(0, body).le_bytes(), body])) catch error {
     fail Unconfirmed { error }
   }
 }
 
 fn read_head(folder: Path) -> Head {
-  saved = io.read("{folder}/head") catch io.Error { reason: :missing, .. } {
+  claim before io.read(path, _) { path == head_path(folder) }
+  claim if succeeds { io.read returned _ }
+
+  // What was saved reads back.
+  claim every head: Head {
+    if last io.read(_, _) returned saved and is_file_of(head, saved) {
+      succeeds and identical(result, head)
+    }
+  }
+
+  proof maps_go_by_entries()
+  saved = io.read(head_path(folder)) catch io.Error { reason: :missing, .. } {
     if holds_game_files(folder) { fail Damaged { file: "head" } }
     fail WrongFolder.holds_no_game
   }

@@ -56,6 +56,12 @@ test "a head that's changed or cut short at any byte is noticed" {
   }
 }
 
+test "a head that has the right checksum but can't be decoded is damage" {
+  start_game([])
+  io.save("game/head", concat([crc.crc32c(0, [0xff]).le_bytes(), [0xff]]))
+  expect read_box_score("game") fails Damaged { file: "head" }
+}
+
 // Amends event 3 that many times, in one batch.
 fn amend_often(times: Size, line: Str) {
   _ = commit("game", List.filled(times, Request.amend(3, event(line))))
