@@ -11,6 +11,25 @@ import ./notation { BadLine, Mistake }
 import ./report
 import ./store { Unconfirmed, WrongFolder }
 
+// These are all the ways in which the program touches a file. Only two of them can get at a file's
+// contents, `log.read` and `io.read`, and `run` says when each is used.
+claim never uses files except [
+  log.read,
+  io.read,
+  io.list_names,
+  io.make_folders,
+  io.lock,
+  io.open_to_write,
+  io.File.size,
+  io.File.resize,
+  io.File.write_at,
+  io.File.sync,
+  io.save,
+  io.remove,
+]
+
+claim never uses files except [run]
+
 // Records a basketball game in the folder GAME, and keeps its players' and lineups' totals.
 // An EVENT is home or away, and then one of these:
 //   lineup NAME NAME NAME NAME NAME
@@ -61,6 +80,17 @@ fn check(folder: Path) -> Text {
 
 // Returns what to print. So no lock is held while the output waits for its reader.
 fn run(folder: Path, command: Command) -> Text {
+  // Recording events and printing the totals read nothing but the head.
+  claim before io.read(path, _) { path == store.head_path(folder) }
+  claim before log.read(_, _) {
+    match command {
+      :insert(_, _) | :amend(_, _) | :delete(_) | :events | :check => true
+      :apply => last notation.parse_batch(_) returned requests
+        and not requests.all(request => request is :add(_))
+      :new | :add(_) | :players | :lineups => false
+    }
+  }
+
   match command {
     :new => {
       store.create(folder)

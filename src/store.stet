@@ -206,7 +206,7 @@ fn holds_game_files(folder: Path) -> Bool {
   io.list_names(folder).any(name => name == "head" or log.generation_of(name) is not none)
 }
 
-fn head_path(folder: Path) -> Path { "{folder}/head" }
+pub fn head_path(folder: Path) -> Path { "{folder}/head" }
 
 // The file is a checksum of four bytes, and then the Head.
 spec fn is_file_of(head: Head, saved: [u8]) -> Bool {

@@ -62,6 +62,26 @@ test "a head that has the right checksum but can't be decoded is damage" {
   expect read_box_score("game") fails Damaged { file: "head" }
 }
 
+// The bytes that the disk has handed over so far, from any file.
+fn bytes_read() -> Int {
+  Disk.read_at.calls.sum(call => if call.result is some(:ok(count)) { count } else { 0 })
+    + Fs.read.calls.sum(call => if call.result is some(:ok(contents)) { contents.size } else { 0 })
+}
+
+test "adding an event and reading the totals each read just the head, however long the game" {
+  start_game(List.filled(500, "home foul a"))
+  (head_size, log_size) = (io.read("game/head").size, io.read("game/events.0").size)
+  start = bytes_read()
+  _ = read_box_score("game")
+  expect bytes_read() - start == head_size
+  _ = commit("game", [:add(event("home foul a"))])
+  expect bytes_read() - start == 2 * head_size
+
+  // The count does notice when the log is read.
+  _ = read_snapshot("game")
+  expect bytes_read() - start > 3 * head_size + log_size
+}
+
 // Amends event 3 that many times, in one batch.
 fn amend_often(times: Size, line: Str) {
   _ = commit("game", List.filled(times, Request.amend(3, event(line))))
