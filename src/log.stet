@@ -64,6 +64,11 @@ pub fn append(folder: Path, mark: Mark, added: [Change]) -> Mark {
   claim before io.File.sync(file) { file.name == name and io.File.write_at returned _ }
   claim before io.open_to_write(_, _, durable) { durable }
 
+  // It removes only later logs, which were never committed.
+  claim before remove_log(_, log_name) {
+    generation_of(log_name) is some(generation) and generation > mark.generation
+  }
+
   claim if succeeds { result.generation == mark.generation }
   claim every history: [Change] {
     if succeeds and mark.covers(history) and can_replay(replayed([], history), added) {
@@ -117,16 +122,22 @@ pub fn compact(folder: Path, mark: Mark, game: [Entry]) -> Mark {
 
 // Removes the logs that compactions have replaced.
 pub fn remove_older(folder: Path, mark: Mark) {
+  claim before remove_log(_, name) {
+    generation_of(name) is some(generation) and generation < mark.generation
+  }
+
   remove_logs(folder, generation => generation < mark.generation)
 }
 
 fn remove_logs(folder: Path, is_unwanted: fn(u64) -> Bool) {
   for name in io.list_names(folder) {
     if generation_of(name) is some(generation) and is_unwanted(generation) {
-      io.remove("{folder}/{name}")
+      remove_log(folder, name)
     }
   }
 }
+
+fn remove_log(folder: Path, name: Str) { io.remove("{folder}/{name}") }
 
 // Returns the game's events as they stand at the mark.
 pub fn read(folder: Path, mark: Mark) -> List<Entry> {
@@ -203,6 +214,11 @@ proof fn records_join(first: [Change], second: [Change]) {
   claim records_of(first + second) == records_of(first) + records_of(second)
 
   if second.size > 0 { records_join(first, second[..second.size - 1]) }
+}
+
+// So no two generations share a file, and removing the others' leaves the committed one.
+pub proof fn a_log_is_named_for_its_generation(generation: Size) {
+  claim generation_of(file_name(generation)) == generation
 }
 
 // Each change has a record, which comes just after those of the changes before it.

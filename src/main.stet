@@ -30,6 +30,15 @@ claim never uses files except [
 
 claim never uses files except [run]
 
+// Each kind of write has one way in, whose claims say what it writes.
+claim never uses io.save except [store.save_head]
+claim never uses store.save_head except [store.create, store.commit]
+claim never uses io.open_to_write except [log.append]
+claim never uses log.append except [store.commit]
+claim never uses io.remove except [log.remove_log]
+claim never uses log.remove_log except [log.append, log.remove_older]
+claim never uses log.remove_older except [store.commit]
+
 // Records a basketball game in the folder GAME, and keeps its players' and lineups' totals.
 // An EVENT is home or away, and then one of these:
 //   lineup NAME NAME NAME NAME NAME
@@ -66,6 +75,12 @@ table Exit    | code: u8 {
 fn event_of(words: Words) -> Event { notation.parse_event(words.join(" ").words().list()) }
 
 fn commit(folder: Path, requests: [Request]) -> Text {
+  // Only what the store has committed is acknowledged.
+  claim store.commit.calls.size <= 1
+  claim if succeeds {
+    last store.commit(folder, requests) returned batch and result == report.acknowledgments(batch)
+  }
+
   report.acknowledgments(store.commit(folder, requests))
 }
 
@@ -80,6 +95,12 @@ fn check(folder: Path) -> Text {
 
 // Returns what to print. So no lock is held while the output waits for its reader.
 fn run(folder: Path, command: Command) -> Text {
+  // A command makes one commit at most, and one that's meant to read writes nothing.
+  claim store.commit.calls.size <= 1
+  claim if command is :events | :players | :lineups | :check {
+    store.commit never called and store.create never called
+  }
+
   // Recording events and printing the totals read nothing but the head.
   claim before io.read(path, _) { path == store.head_path(folder) }
   claim before log.read(_, _) {
@@ -113,6 +134,11 @@ fn stop(exit: Exit, message: Str) -> u8 {
 }
 
 fn main() -> u8 {
+  // Nothing is printed for a command until all of it has been carried out.
+  claim run.calls.size <= 1
+  claim before io.with_stdout(_) { run returned _ }
+  claim never uses Stdout except [io.with_stdout, cli.read, cli.report]
+
   options = cli.read<Options>("boxscore") catch e { return cli.report(e) }
   output = run(options.game.path(), options.command) catch e {
     return match e {

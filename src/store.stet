@@ -90,6 +90,9 @@ pub fn commit(folder: Path, requests: [Request]) -> List<Change> {
   claim if succeeds { io.save returned _ }
   claim before save_head(_, head) { last log.append returned mark and head.mark == mark }
 
+  // It waits for its turn before it looks.
+  claim before read_head(_) { io.lock(shared: false) returned _ }
+
   // So that the calls which these claims name are the only ones.
   claim read_head.calls.size <= 1 and changes.number.calls.size <= 1
   claim log.append.calls.size <= 1 and save_head.calls.size <= 1
@@ -135,8 +138,8 @@ pub fn commit(folder: Path, requests: [Request]) -> List<Change> {
   }
 
   // An old log is only removed once the head that replaces it is on the disk.
-  claim before log.remove_older(_, mark) {
-    last save_head(_, head) returned _ and head.mark == mark
+  claim before log.remove_older(from, mark) {
+    from == folder and last save_head(_, head) returned _ and head.mark == mark
   }
 
   // A change is only written once the box score has accepted it.
