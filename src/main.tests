@@ -184,7 +184,7 @@ fn printed_rows(command: Str) -> List<Text> {
 fn expect_same_as(expected: Model) {
   game = model.replay(expected.lines)
   count = expected.lines.size.with_noun("event", "events")
-  expect ok("events") == expected.lines.map(line => "{line.id} {line.text}\n").join("")
+  expect ok("events") == expected.listing()
   expect printed_rows("players") == game.printed(1)
   expect printed_rows("lineups") == game.printed(5)
   expect ok("check") == "ok: the views equal a recomputation from {count}\n"
@@ -280,6 +280,60 @@ test "whatever fails while an earlier kill is cleaned up, nothing is lost" with 
     // If the disk won't remove a log that has been replaced, that's left to the next change.
     replaced: List<Text> = if compacts { ["game/events.0"] } else { [] }
     check_all_or_nothing("game delete 3", reads: reads, ignored_files: replaced)
+  })
+}
+
+// The models that are still possible once the program has answered a batch in this way.
+fn models_after(possible: [Model], batch: [Text], outcome: CommandResult) -> List<Model> {
+  var left = List<Model>()
+  for before in possible {
+    var after = copy before
+    answer = answer_of(edit after, batch)
+    if outcome.exit_code is 0 | 1 {
+      if (outcome.exit_code, outcome.stdout) == (answer.exit_code, answer.stdout) {
+        left.push(after)
+      }
+    } else {
+      // A command that was stopped may have made all of its change, and has if it printed any.
+      if answer.stdout.starts_with(outcome.stdout) { left.push(after) }
+      if outcome.stdout.is_empty() { left.push(before) }
+    }
+  }
+
+  left
+}
+
+// In the tests above, a command that fails is run again. Here it's followed by different ones.
+test "whatever fails, the changes that follow build on all of a change or none" with scenarios {
+  set_time_limit(120s)
+  with_game(first_plays, () => {
+    fill_log()
+    var start = Model {}
+    _ = start.apply((starters + first_plays).map(line => "add {line}"))
+    batches: List<List<Text>> = [
+      ["add home made f 3 assist b", "add away missed w 2"],
+      ["delete 5", "insert 4 away steal w"],  // This compacts the log.
+      ["add home foul b"],
+      ["amend 6 home block c"],
+    ]
+    outcomes = simulate(
+      () => batches.map(batch => run_command("game apply", input: batch.join("\n") + "\n"))
+    )
+    power_loss()
+
+    var possible: List<Model> = [start]
+    for at, outcome in outcomes {
+      expect outcome.exit_code != 4  // No kill or power cut counts as damage.
+      possible = models_after(possible, batches[at], outcome)
+    }
+
+    // The next id tells apart the games that have the same events.
+    last: List<Text> = ["add away foul v"]
+    possible = models_after(possible, last, CommandResult { stdout: ok(last[0]) })
+    listed = ok("events")
+    found = possible.first_where(expected => expected.listing() == listed)
+    expect found is not none
+    if found is some(expected) { expect_same_as(expected) }
   })
 }
 

@@ -49,6 +49,9 @@ pub fn Model.apply(edit self, batch: [Text]) -> Text {
   printed
 }
 
+// What `events` prints.
+pub fn Model.listing(self) -> Text { @lines.map(line => "{line.id} {line.text}\n").join("") }
+
 // A lineup's names are listed in order, however they were typed.
 fn as_listed(words: [Str]) -> Text {
   if words[1] == "lineup" { (words[..2] + words[2..].sorted()).join(" ") } else { words.join(" ") }
