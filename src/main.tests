@@ -133,13 +133,20 @@ test "a batch corrects a substitution together with the plays that depend on it"
 // The store's own Head is private, and this has the same bytes.
 data ForgedHead is Bytes { mark: log.Mark, next_id: Int, box: BoxScore }
 
+fn saved_head() -> ForgedHead {
+  saved = read_file_bytes("game/head") else panic("there's no head")
+  bytes.try_decode<ForgedHead>(saved[4..]) else panic("the head's format has changed")
+}
+
+fn forge(head: ForgedHead) {
+  body = bytes.encode(head)
+  write_file("game/head", concat([crc.crc32c(0, body).le_bytes(), body]))
+}
+
 test "check finds wrong totals in a head whose checksum is right" with scenarios {
   with_game(["home foul a"], () => {
     expect ok("check") == "ok: the views equal a recomputation from 3 events\n"
-    saved = read_file_bytes("game/head") else panic("there's no head")
-    head = bytes.try_decode<ForgedHead>(saved[4..]) else panic("the head's format has changed")
-    body = bytes.encode(ForgedHead { ..head, box: box_score.recompute(game_of(["home foul b"])) })
-    write_file("game/head", concat([crc.crc32c(0, body).le_bytes(), body]))
+    forge(ForgedHead { ..saved_head(), box: box_score.recompute(game_of(["home foul b"])) })
     expect run_command("game check") == CommandResult {
       exit_code: 4,
       stderr: """
@@ -148,6 +155,23 @@ test "check finds wrong totals in a head whose checksum is right" with scenarios
         boxscore: the views don't match the events
 
         """,
+    }
+  })
+}
+
+test "check finds a wrong court, and then the illegal play that it let in" with scenarios {
+  with_game([], () => {
+    forge(ForgedHead { ..saved_head(), box: box_score.recompute(game_of(["home sub f for a"])) })
+    mismatch = "boxscore: the views don't match the events\n"
+    expect run_command("game check") == CommandResult {
+      exit_code: 4,
+      stderr: "the saved court isn't the one that the events leave\n{mismatch}",
+    }
+
+    _ = ok("add home foul f")
+    expect run_command("game check") == CommandResult {
+      exit_code: 4,
+      stderr: "f would be off the court at event 3 (home foul f)\n{mismatch}",
     }
   })
 }
