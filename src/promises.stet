@@ -60,6 +60,32 @@ pub proof fn only_the_five_on_court_are_credited(
   the_court_follows_the_events(game[..at], side, name)
 }
 
+// A basket does count for the five who were on the court at the time, wherever the substitutions
+// before it came from: as points scored if it was their side's, and otherwise as points allowed.
+pub proof fn a_basket_counts_for_the_five_on_court(game: [Entry], at: Int, team: Side, five: Five) {
+  require is_legal(Court {}, game), 0 <= at < game.size
+  require every name in five { is_on_court(game[..at], team, name) }
+  claim if game[at].event is :play(side, _, :made(shot, _)) {
+    stat = if side == team { Stat.scored } else { Stat.allowed }
+    recount(Court {}, game[..at + 1], :lineup(team, five), stat)
+      == recount(Court {}, game[..at], :lineup(team, five), stat) + shot.points
+  }
+
+  box_score.join(Court {}, game[..at], game[at..])
+  on = court_after(Court {}, game[..at])
+  prove every name in five { on.has(team, name) } by {
+    the_court_follows_the_events(game[..at], team, name)
+  }
+
+  prove on.has(team, five[0])
+  if on.five(team) is some(playing) { a_lineup_has_one_spelling(five, playing) }
+}
+
+proof fn a_lineup_has_one_spelling(five: Five, other: Five) {
+  require every name in five { other.has(name) }
+  claim five == other
+}
+
 // However many events have been taken back, no total is below zero.
 pub proof fn no_total_is_negative(box: BoxScore, game: [Entry], subject: Subject, stat: Stat) {
   require is_right(box, game)
