@@ -206,7 +206,6 @@ proof fn join_three(game: [Entry], from: Int, to: Int) {
         + recount(second, game[to..], subject, stat)
   }
 
-  // One use of `join` for each cut.
-  join(Court {}, game[..from], game[from..to])
-  join(Court {}, game[..to], game[to..])
+  join(Court {}, game[..from], game[from..to])  // The first cut.
+  join(Court {}, game[..to], game[to..])        // The second.
 }

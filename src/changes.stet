@@ -55,19 +55,12 @@ pub fn number(requests: [Request], edit next_id: Id) -> List<Change> {
   claim carries_out(result, requests)
   claim gives_ids(result, old next_id, next_id)
 
-  var batch = List<Change>()
-  for at, request in requests {
-    invariant carries_out(batch, requests[..at]) and gives_ids(batch, old next_id, next_id)
-
-    batch.push(match request {
-      :add(event) => :added(new_entry(event, edit next_id))
-      :insert(before, event) => :inserted(before, new_entry(event, edit next_id))
-      :amend(id, event) => :amended(Entry { id, event })
-      :delete(id) => :deleted(id)
-    })
-  }
-
-  batch
+  requests.map(request => match request {
+    :add(event) => Change.added(new_entry(event, edit next_id))
+    :insert(before, event) => :inserted(before, new_entry(event, edit next_id))
+    :amend(id, event) => :amended(Entry { id, event })
+    :delete(id) => :deleted(id)
+  })
 }
 
 fn new_entry(event: Event, edit next_id: Id) -> Entry {
@@ -141,7 +134,6 @@ pub fn apply_all(edit game: List<Entry>, batch: [Change]) {
   for at, change in batch {
     invariant can_replay(old game, batch[..at]) and game == replayed(old game, batch[..at])
 
-    proof join(old game, batch[..at + 1], batch[at + 1..])
     apply(edit game, change)
   }
 }

@@ -38,15 +38,7 @@ pub proof fn no_two_events_share_an_id(history: [Change], next_id: Int) {
     earlier = history[..history.size - 1]
     earlier_next = if given_id(last) is none { next_id } else { next_id - 1 }
     no_two_events_share_an_id(earlier, earlier_next)
-    ids_stay_distinct(replayed([], earlier), last, earlier_next)
   }
-}
-
-proof fn ids_stay_distinct(game: [Entry], change: Change, next_id: Int) {
-  require has_distinct_ids(game), every entry in game { entry.id < next_id }
-  require if given_id(change) is some(id) { id == next_id }
-  claim has_distinct_ids(applied(game, change))
-  claim every entry in applied(game, change) { entry.id < next_id or given_id(change) == entry.id }
 }
 
 // So once an event is amended or deleted, what it used to say is gone from the game.

@@ -77,6 +77,8 @@ pub fn append(folder: Path, mark: Mark, added: [Change]) -> Mark {
   } by {
     records_join(history, added)
     changes.join([], history, added)
+
+    // The checksum carries on from the mark's, so the earlier records needn't be read.
     checksums_join(records_of(history), records_of(added))
   }
 
@@ -231,9 +233,6 @@ proof fn record_at(history: [Change], at: Int) {
   claim start + record.size <= records_of(history).size
   claim records_of(history)[start..start + record.size] == record
   claim changes.can_apply(replayed([], history[..at]), history[at])
-
-  records_join(history[..at + 1], history[at + 1..])
-  changes.join([], history[..at + 1], history[at + 1..])
 }
 
 proof fn checksums_join(first: [u8], second: [u8]) {

@@ -71,13 +71,11 @@ pub proof fn a_basket_counts_for_the_five_on_court(game: [Entry], at: Int, team:
       == recount(Court {}, game[..at], :lineup(team, five), stat) + shot.points
   }
 
-  box_score.join(Court {}, game[..at], game[at..])
   on = court_after(Court {}, game[..at])
   prove every name in five { on.has(team, name) } by {
     the_court_follows_the_events(game[..at], team, name)
   }
 
-  prove on.has(team, five[0])
   if on.five(team) is some(playing) { a_lineup_has_one_spelling(five, playing) }
 }
 
