@@ -95,8 +95,12 @@ fn check(folder: Path) -> Text {
 
 // Returns what to print. So no lock is held while the output waits for its reader.
 fn run(folder: Path, command: Command) -> Text {
-  // A command makes one commit at most, and one that's meant to read writes nothing.
+  // A change makes exactly one commit, and a command that's meant to read writes nothing.
   claim store.commit.calls.size <= 1
+  claim if succeeds and command is :add(_) | :insert(_, _) | :amend(_, _) | :delete(_) | :apply {
+    store.commit returned _
+  }
+
   claim if command is :events | :players | :lineups | :check {
     store.commit never called and store.create never called
   }
