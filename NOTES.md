@@ -16,6 +16,8 @@
 4. Nobody is credited with a play while they're off the court.
 5. When I correct a substitution, the later plays move to the lineups that were really playing.
 6. Recording an event doesn't replay the game's history.
+7. An event keeps its id through corrections and compactions. No id is given twice, even once its
+   event has been deleted, so no two events share one.
 
 ## Other rules that a user would notice
 - Names are compared exactly as they're typed. The same name on both sides is two players.
@@ -24,7 +26,7 @@
 - A correction is also refused if a later substitution would take off someone who isn't on the court,
   or bring on someone who is.
 - Nobody assists their own basket, or a free throw.
-- An event keeps its id through corrections and compactions, and a deleted event's id isn't used again.
+- Only a committed change spends an id, so the one that a refusal shows for a new event is still free.
 - A player or a lineup whose totals are all zero isn't listed. A lineup's names are listed in byte order.
 - In a batch, only the game that's left at the end has to be legal. Blank lines and lines that begin
   with # are skipped. The last line needs its newline, so that input which was cut short in the middle
@@ -33,4 +35,6 @@
   made all of its change or none. Look at `events` before repeating an `add` or an `insert`.
 - Damage to committed bytes is reported, and never repaired or skipped. `add` doesn't read the log, so
   it only notices one that's short or missing. `events`, `check` and corrections notice the rest.
+- Any file in a game's folder that's named `events.` and a number is taken for a log, and the next
+  change removes it unless it's the current one. Keep copies elsewhere.
 - If a replaced log can't be removed, the change still succeeds, with a warning.

@@ -64,25 +64,46 @@ game of a million events, `add` took 2 ms, a correction 0.3 to 1 s, and `check` 
 correction in a batch searches the game, so a thousand early ones took 7 s there.
 
 ## What's proved, and what's tested
-Proved, for every game:
+Proved of the totals, for every game:
 - If the totals equal a full recomputation, they still do after any addition or correction. What
   each event is worth is defined in src/stats.stet.
 - From such totals, a new version of the game is accepted exactly when every play and assist is by
   someone on the court, with both lineups known, and every substitution swaps a player who is on for
   one who is off. A refusal leaves the totals alone.
 - In such a game, no event changes a total of a player who is off the court, or of a lineup that has
-  one. No total is negative, and the points that a lineup scores are allowed by the one that it faces.
+  one. A basket counts as points scored or allowed for each side's five on the court, and no total
+  is negative.
 - The comparison that `check` makes finds nothing exactly when the game is legal, and the totals and
   the court are right.
+
+Proved of the store. Call a folder *right* if its log makes the same game as all the changes ever
+committed, its totals equal a recomputation of that game, and its ids were given in order from 1.
+- A new game's `head` is right. If a commit finds the folder right, the `head` that it saves is right
+  for the earlier changes followed by the ones that were asked for, and for the log as it has written
+  it. That holds whether it appends or compacts.
+- In a right folder, a batch is only refused if it names a missing event or leaves an illegal game.
+  A refused batch writes nothing.
+- When ids are given in order, none is given twice, even after a delete, and no two events of a game
+  share one. An amendment or a delete leaves nothing of the old event, and no change loses another.
+- The bytes written to `head` and to the log read back as the same totals and the same game.
 - A change reaches the log only once it's accepted, `head` is replaced only once the log is synced,
-  and the store reports a change as made only once `head` is saved.
-- The store doesn't read the log to add events at the end, or to give the totals.
+  and a change is acknowledged only once `head` is saved. Only `new` and a commit write files.
+- A log is only written or cut at the end of its committed part, and only a log of another
+  generation than the committed one is removed.
+- `add`, `players`, `lineups` and a batch of additions read the contents of no file but `head`.
+
+Those proofs stop at the calls that read and write files. Each is about one command, and takes it as
+given that the files hold what earlier commands wrote. They also assume the standard library's
+claims, and Stet's model of a Map.
 
 Only tested:
-- That the files read back as the game that was committed, and that this order of writes survives
-  failures. A simulated disk tries a kill, a power cut and an error at each file operation, including
-  those of compaction and recovery, and with several commands at once. A script kills the real program.
-- Reading commands, giving out ids, passing the right events to the proved code, and printing. Random
-  games and corrections are compared with a plain model, which also checks each shot's points.
+- That the files do hold that: that this order of writes survives failures, and that the lock keeps
+  commands apart. A simulated disk tries a kill, a power cut and an error at each file operation,
+  including those of compaction and recovery, with different changes after it, and with several
+  commands at once. A script kills the real program.
+- That a command goes through when the disk works, and that damaged files are reported.
+- Reading commands and printing, including the wording of acknowledgments. Random games and
+  corrections go through every command, and after each change the answer, the events and the totals
+  are compared with a plain model, which also checks each shot's points.
 
 Checked at run time: the files' checksums, whenever they're read.
