@@ -1,11 +1,14 @@
 // These tests run the real main on a simulated machine.
 import bytes { Bytes }
 import crc
+import file_details
+import io
 import random
+import sim
 import tasks
 import server/scenarios {
-  CommandResult, check_all_or_nothing, check_concurrent, power_loss, read_file_bytes, remove_file,
-  run_command, start_command, write_file,
+  CommandResult, check_all_or_nothing, check_concurrent, main_host, power_loss, read_file_bytes,
+  remove_file, run_command, start_command, write_file,
 }
 import ./box_score { BoxScore }
 import ./model { Model }
@@ -403,5 +406,61 @@ test "whatever fails, three scorekeepers at once lose nothing that was acknowled
     }
 
     expect ok("check").starts_with("ok")
+  })
+}
+
+// Acts on the machine's files as another program would, without waiting for a game's lock.
+fn meanwhile<E>(act: fn() fails E) {
+  main_host().run_function(() => act() catch _ { panic("the test couldn't change a file") })
+}
+
+// The first game is moved to the folder `first`, and the name `game` comes to mean the second.
+fn switch_games(by_link: Bool) {
+  meanwhile(() => if by_link {
+    file_details.make_symlink("second", "link")
+    io.rename("link", "game")
+  } else {
+    io.rename("game", "first")
+    io.rename("second", "game")
+  })
+}
+
+fn state_of(folder: Str) -> List<CommandResult> {
+  ["events", "players", "check"].map(command => run_command("{folder} {command}"))
+}
+
+test "a change stays with one game, though its folder is renamed or its link is moved"
+    with scenarios {
+  set_time_limit(120s)
+  with_game(first_plays, () => {
+    by_link = each(false, true)
+    if by_link {
+      meanwhile(() => {
+        io.rename("game", "first")
+        file_details.make_symlink("first", "game")
+      })
+    }
+
+    _ = run_command("second new")
+    _ = run_command("second apply", input: "add {starters[1]}\nadd {starters[0]}\n")
+    before = [state_of("game"), state_of("second")]
+    last_operation = 50
+    operation = each(1..=last_operation)
+    (outcome, switched) = sim.pause_at_file_operation(
+      operation,
+      1m,
+      () => run_command("game add home foul b"),
+      _ => switch_games(by_link),
+    )
+    if operation == last_operation { expect switched is none }  // So none was left out.
+    if switched is none { switch_games(by_link) }
+
+    // It went to the second game only if the switch came before it had looked.
+    after = [state_of("first"), state_of("game")]
+    (changed, id) = if outcome.stdout == "added 3\n" { (1, 3) } else { (0, 6) }
+    expect outcome == CommandResult { stdout: "added {id}\n" }
+    expect after[changed][0].stdout == "{before[changed][0].stdout}{id} home foul b\n"
+    expect after[changed][2].exit_code == 0
+    expect after[1 - changed] == before[1 - changed]
   })
 }
