@@ -143,7 +143,7 @@ fn remove_log(folder: Path, name: Str) { io.remove("{folder}/{name}") }
 
 // Returns the game's events as they stand at the mark.
 pub fn read(folder: Path, mark: Mark) -> List<Entry> {
-  claim never uses files except [files.read]
+  claim never uses files except [io.Folder.open, io.File.read_exact]
 
   // What was appended reads back, unless the disk reports an error.
   claim every history: [Change] {

@@ -12,20 +12,22 @@ import ./report
 import ./store { Unconfirmed, WrongFolder }
 
 // These are all the ways in which the program touches a file. Only two of them can get at a file's
-// contents, `log.read` and `io.read`, and `run` says when each is used.
+// contents, `log.read` and `io.Folder.read`, and `run` says when each is used.
 claim never uses files except [
   log.read,
-  io.read,
-  io.list_names,
-  io.make_folders,
-  io.lock,
-  io.open_to_write,
+  io.Folder.open_or_create,
+  io.Folder.open_to_edit,
+  io.Folder.open_to_read,
+  io.Folder.read,
+  io.Folder.list_names,
+  io.Folder.lock,
+  io.Folder.open_to_write,
   io.File.size,
   io.File.resize,
   io.File.write_at,
   io.File.sync,
-  io.save,
-  io.remove,
+  io.Folder.save,
+  io.Folder.remove,
 ]
 
 claim never uses files except [run]
@@ -95,6 +97,11 @@ fn check(folder: Path) -> Text {
 
 // Returns what to print. So no lock is held while the output waits for its reader.
 fn run(folder: Path, command: Command) -> Text {
+  // A path may lead to another game at any moment, so a command follows it only once.
+  claim io.Folder.open_or_create.calls.size
+    + io.Folder.open_to_edit.calls.size
+    + io.Folder.open_to_read.calls.size <= 1
+
   // A change makes exactly one commit, and a command that's meant to read writes nothing.
   claim store.commit.calls.size <= 1
   claim if succeeds and command is :add(_) | :insert(_, _) | :amend(_, _) | :delete(_) | :apply {
