@@ -33,6 +33,8 @@
   of a line is refused.
 - A command that's killed before it acknowledges, or that says "may or may not have been saved", has
   made all of its change or none. Look at `events` before repeating an `add` or an `insert`.
+- A command keeps to the game that GAME named when it began, even if the folder is renamed meanwhile.
+  GAME may be a symbolic link, but `head` and the log may not.
 - Damage to committed bytes is reported, and never repaired or skipped. `add` doesn't read the log, so
   it only notices one that's short or missing. `events`, `check` and corrections notice the rest.
 - Any file in a game's folder that's named `events.` and a number is taken for a log, and the next

@@ -31,15 +31,14 @@ pub spec fn Mark.covers(self, history: [Change]) -> Bool {
 }
 
 // Whether the mark commits exactly these changes, and every read of its file has found them there.
-pub spec fn holds(folder: Path, mark: Mark, history: [Change]) -> Bool {
+pub spec fn holds(folder: io.Folder, mark: Mark, history: [Change]) -> Bool {
   mark.covers(history) and any contents: [u8] {
-    records_of(history).is_prefix_of(contents) and io.holds(mark.path(folder).display(), contents)
+    records_of(history).is_prefix_of(contents)
+      and io.holds(folder.name_of(file_name(mark.generation)), contents)
   }
 }
 
 fn file_name(generation: Size) -> Text { "events.{generation}" }
-
-pub fn Mark.path(self, folder: Path) -> Path { "{folder}/{file_name(@generation)}" }
 
 // Returns none if the file isn't a log.
 pub fn generation_of(name: Str) -> u64? { (try name.strip_prefix("events.")).to_u64() }
@@ -48,9 +47,9 @@ fn Mark.damage(self) -> Damaged { Damaged { file: file_name(@generation) } }
 
 // Clears away what was never committed, writes changes after the mark, and returns the mark that
 // would commit them.
-pub fn append(folder: Path, mark: Mark, added: [Change]) -> Mark {
+pub fn append(folder: io.Folder, mark: Mark, added: [Change]) -> Mark {
   // The mark's file is left with its committed part, and then the records of the changes.
-  spec name = mark.path(folder).display()
+  spec name = folder.name_of(file_name(mark.generation))
   claim before io.File.resize(file, size) {
     file.name == name and size == mark.size and not io.File.write_at called
   }
@@ -62,7 +61,7 @@ pub fn append(folder: Path, mark: Mark, added: [Change]) -> Mark {
   // Both the records and the file's name are on the disk when it returns.
   claim if succeeds { io.File.sync returned _ }
   claim before io.File.sync(file) { file.name == name and io.File.write_at returned _ }
-  claim before io.open_to_write(_, _, durable) { durable }
+  claim before io.Folder.open_to_write(_, _, _, _, durable) { durable }
 
   // It removes only later logs, which were never committed.
   claim before remove_log(_, log_name) {
@@ -83,8 +82,8 @@ pub fn append(folder: Path, mark: Mark, added: [Change]) -> Mark {
   }
 
   records = encode(added)
-  file = io.open_to_write(
-    mark.path(folder),
+  file = folder.open_to_write(
+    file_name(mark.generation),
     create: mark.size == 0,
   ) catch io.Error { reason: :missing, .. } {
     fail mark.damage()
@@ -110,10 +109,9 @@ pub fn Mark.corrections_with(self, added: [Change]) -> Size {
 
 // Writes the game as it stands to the next generation's file, and returns the mark that would
 // commit that. The old file is left alone, since it's the committed one until then.
-pub fn compact(folder: Path, mark: Mark, game: [Entry]) -> Mark {
-  claim before append(to, start, added) {
-    to == folder
-      and start.generation > mark.generation
+pub fn compact(folder: io.Folder, mark: Mark, game: [Entry]) -> Mark {
+  claim before append(_, start, added) {
+    start.generation > mark.generation
       and start.covers([])
       and can_replay([], added)
       and replayed([], added) == game
@@ -123,7 +121,7 @@ pub fn compact(folder: Path, mark: Mark, game: [Entry]) -> Mark {
 }
 
 // Removes the logs that compactions have replaced.
-pub fn remove_older(folder: Path, mark: Mark) {
+pub fn remove_older(folder: io.Folder, mark: Mark) {
   claim before remove_log(_, name) {
     generation_of(name) is some(generation) and generation < mark.generation
   }
@@ -131,18 +129,18 @@ pub fn remove_older(folder: Path, mark: Mark) {
   remove_logs(folder, generation => generation < mark.generation)
 }
 
-fn remove_logs(folder: Path, is_unwanted: fn(u64) -> Bool) {
-  for name in io.list_names(folder) {
+fn remove_logs(folder: io.Folder, is_unwanted: fn(u64) -> Bool) {
+  for name in folder.list_names() {
     if generation_of(name) is some(generation) and is_unwanted(generation) {
       remove_log(folder, name)
     }
   }
 }
 
-fn remove_log(folder: Path, name: Str) { io.remove("{folder}/{name}") }
+fn remove_log(folder: io.Folder, name: Str) { folder.remove(name) }
 
 // Returns the game's events as they stand at the mark.
-pub fn read(folder: Path, mark: Mark) -> List<Entry> {
+pub fn read(folder: io.Folder, mark: Mark) -> List<Entry> {
   claim never uses files except [io.Folder.open, io.File.read_exact]
 
   // What was appended reads back, unless the disk reports an error.
@@ -151,13 +149,15 @@ pub fn read(folder: Path, mark: Mark) -> List<Entry> {
       if succeeds {
         result == replayed([], history)
       } else {
-        io.open failed _ or io.File.read_exact failed _
+        io.Folder.open failed _ or io.File.read_exact failed _
       }
     }
   }
 
   if mark.size == 0 { return [] }
-  file = io.open(mark.path(folder)) catch io.Error { reason: :missing, .. } { fail mark.damage() }
+  file = folder.open(file_name(mark.generation)) catch io.Error { reason: :missing, .. } {
+    fail mark.damage()
+  }
 
   records = file.read_exact(0, mark.size) else fail mark.damage()
   if crc.crc32c(0, records) != mark.checksum { fail mark.damage() }

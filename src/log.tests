@@ -4,50 +4,52 @@ import ./samples { game_of }
 
 with Fs, Disk, FileInfo, FileControl = FakeDisk.new()
 
+fn folder() -> io.Folder { io.Folder.open_to_edit(".") }
+
 test "a log reads as it stood at each mark" {
   game = game_of(["home foul a"])
-  first = append(".", Mark {}, additions(game))
-  second = append(".", first, [:deleted(3)])
-  expect read(".", Mark {}).is_empty()
-  expect read(".", first) == game
-  expect read(".", second) == game[..2]
+  first = append(folder(), Mark {}, additions(game))
+  second = append(folder(), first, [:deleted(3)])
+  expect read(folder(), Mark {}).is_empty()
+  expect read(folder(), first) == game
+  expect read(folder(), second) == game[..2]
 }
 
 test "the next write cuts off what was never committed" {
   game = game_of(["home foul a", "home foul b"])
-  mark = append(".", Mark {}, additions(game[..2]))
-  _ = append(".", mark, additions(game[2..]))
-  next = append(".", mark, [:deleted(2)])
-  expect read(".", next) == game[..1]
+  mark = append(folder(), Mark {}, additions(game[..2]))
+  _ = append(folder(), mark, additions(game[2..]))
+  next = append(folder(), mark, [:deleted(2)])
+  expect read(folder(), next) == game[..1]
   expect io.read("events.0").size == next.size
 }
 
 test "a change to any committed byte is noticed" {
-  mark = append(".", Mark {}, additions(game_of([])))
+  mark = append(folder(), Mark {}, additions(game_of([])))
   saved = io.read("events.0")
   for at in 0..saved.size {
     var damaged = copy saved
     damaged[at] ^= 1
     io.save("events.0", damaged)
-    expect read(".", mark) fails Damaged { file: "events.0" }
+    expect read(folder(), mark) fails Damaged { file: "events.0" }
   }
 }
 
 test "a log that's short or missing is neither read nor added to" {
-  mark = append(".", Mark {}, additions(game_of([])))
+  mark = append(folder(), Mark {}, additions(game_of([])))
   if each(true, false) {
     io.remove("events.0")
   } else {
     io.save("events.0", io.read("events.0")[..mark.size - 1])
   }
 
-  expect read(".", mark) fails Damaged { .. }
-  expect append(".", mark, [:deleted(1)]) fails Damaged { .. }
+  expect read(folder(), mark) fails Damaged { .. }
+  expect append(folder(), mark, [:deleted(1)]) fails Damaged { .. }
 }
 
 test "records that have the right checksum but aren't a game are damage" {
   records = each(bytes.encode(Change.deleted(1)), [0xff])
   io.save("events.0", records)
   mark = Mark { size: records.size, checksum: crc.crc32c(0, records) }
-  expect read(".", mark) fails Damaged { file: "events.0" }
+  expect read(folder(), mark) fails Damaged { file: "events.0" }
 }

@@ -15,7 +15,7 @@ import ./store { Unconfirmed, WrongFolder }
 // contents, `log.read` and `io.Folder.read`, and `run` says when each is used.
 claim never uses files except [
   log.read,
-  io.Folder.open_or_create,
+  io.make_folders,
   io.Folder.open_to_edit,
   io.Folder.open_to_read,
   io.Folder.read,
@@ -33,11 +33,11 @@ claim never uses files except [
 claim never uses files except [run]
 
 // Each kind of write has one way in, whose claims say what it writes.
-claim never uses io.save except [store.save_head]
+claim never uses io.Folder.save except [store.save_head]
 claim never uses store.save_head except [store.create, store.commit]
-claim never uses io.open_to_write except [log.append]
+claim never uses io.Folder.open_to_write except [log.append]
 claim never uses log.append except [store.commit]
-claim never uses io.remove except [log.remove_log]
+claim never uses io.Folder.remove except [log.remove_log]
 claim never uses log.remove_log except [log.append, log.remove_older]
 claim never uses log.remove_older except [store.commit]
 
@@ -76,11 +76,11 @@ table Exit    | code: u8 {
 
 fn event_of(words: Words) -> Event { notation.parse_event(words.join(" ").words().list()) }
 
-fn commit(folder: Path, requests: [Request]) -> Text {
+fn commit(folder: io.Folder, requests: [Request]) -> Text {
   // Only what the store has committed is acknowledged.
   claim store.commit.calls.size <= 1
   claim if succeeds {
-    last store.commit(folder, requests) returned batch and result == report.acknowledgments(batch)
+    last store.commit(_, requests) returned batch and result == report.acknowledgments(batch)
   }
 
   report.acknowledgments(store.commit(folder, requests))
@@ -88,19 +88,29 @@ fn commit(folder: Path, requests: [Request]) -> Text {
 
 data Mismatch { findings: List<Finding> }
 
-fn check(folder: Path) -> Text {
+fn check(folder: io.Folder) -> Text {
   saved = store.read_snapshot(folder)
   findings = audit.findings(saved.box, saved.game)
   if not findings.is_empty() { fail Mismatch { findings } }
   "ok: the views equal a recomputation from {saved.game.size.with_noun("event", "events")}\n"
 }
 
+fn open_folder(path: Path, command: Command) -> io.Folder {
+  if command is :new { io.make_folders(path) }
+  only_reads = command is :events | :players | :lineups | :check
+  (if only_reads {
+    io.Folder.open_to_read(path)
+  } else {
+    io.Folder.open_to_edit(path)
+  }) catch io.Error { reason: :missing, .. } {
+    fail WrongFolder.holds_no_game
+  }
+}
+
 // Returns what to print. So no lock is held while the output waits for its reader.
-fn run(folder: Path, command: Command) -> Text {
-  // A path may lead to another game at any moment, so a command follows it only once.
-  claim io.Folder.open_or_create.calls.size
-    + io.Folder.open_to_edit.calls.size
-    + io.Folder.open_to_read.calls.size <= 1
+fn run(path: Path, command: Command) -> Text {
+  // A path may lead to another game at any moment, so a command opens its folder only once.
+  claim io.Folder.open_to_edit.calls.size + io.Folder.open_to_read.calls.size <= 1
 
   // A change makes exactly one commit, and a command that's meant to read writes nothing.
   claim store.commit.calls.size <= 1
@@ -113,7 +123,7 @@ fn run(folder: Path, command: Command) -> Text {
   }
 
   // Recording events and printing the totals read nothing but the head.
-  claim before io.read(path, _) { path == store.head_path(folder) }
+  claim before io.Folder.read(_, name, _) { name == store.head_name }
   claim before log.read(_, _) {
     match command {
       :insert(_, _) | :amend(_, _) | :delete(_) | :events | :check => true
@@ -123,6 +133,7 @@ fn run(folder: Path, command: Command) -> Text {
     }
   }
 
+  folder = open_folder(path, command)
   match command {
     :new => {
       store.create(folder)

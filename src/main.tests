@@ -188,6 +188,7 @@ test "each kind of failure has its message and exit code" with scenarios {
     expect run_command("game new") == failure(1, "refused: that folder already holds a game")
     expect run_command("game add foul a") == failure(2, "an event begins with home or away")
     expect run_command("gaem events") == failure(2, "there's no game there; start one with new")
+    expect run_command("gaem delete 1") == failure(2, "there's no game there; start one with new")
     expect run_command("game add").exit_code == 2
     expect run_command("game/head events").exit_code == 3
     write_file("game/events.0", "")

@@ -4,6 +4,8 @@
 // A change is synced to the log first, and then committed by replacing the head in one rename. So
 // the events and the views move together or not at all. After a kill there's nothing to redo or
 // undo: readers ignore what the head doesn't cover, and the next writer clears it away.
+//
+// The folder is held open, so a command keeps to one game even if that's renamed meanwhile.
 import bytes { Bytes }
 import crc
 import io
@@ -12,6 +14,8 @@ import ./changes { Change, NoSuchEvent, Request, can_replay, carries_out, gives_
 import ./court { Court }
 import ./events { Entry, Id }
 import ./log { Damaged }
+
+pub const head_name = "head"
 
 data Head { mark: log.Mark = log.Mark {}, next_id: Id = 1, box: BoxScore = BoxScore {} }
 
@@ -29,9 +33,8 @@ spec fn Head.stands_for(self, past: [Change], logged: [Change]) -> Bool {
 }
 
 // The same of the head that was read from the folder, and of what was read from its log.
-spec fn was_found(folder: Path, past: [Change], logged: [Change]) -> Bool {
-  last read_head(from) returned head
-    and from == folder
+spec fn was_found(folder: io.Folder, past: [Change], logged: [Change]) -> Bool {
+  last read_head(_) returned head
     and head.stands_for(past, logged)
     and log.holds(folder, head.mark, logged)
 }
@@ -45,71 +48,67 @@ pub data Unconfirmed { error: io.Error }
 pub data Snapshot { game: List<Entry>, box: BoxScore }
 
 // Starts a game that has no events.
-pub fn create(folder: Path) {
-  claim before save_head(to, head) {
-    to == folder and head.stands_for([], []) and last holds_game_files(folder) returned false
+pub fn create(folder: io.Folder) {
+  claim before save_head(_, head) {
+    head.stands_for([], []) and last holds_game_files(_) returned false
   }
 
   claim if succeeds { save_head returned _ }
 
-  io.make_folders(folder)
-  _lock = lock(folder, shared: false)
+  _lock = folder.lock(shared: false)
   if holds_game_files(folder) { fail WrongFolder.holds_a_game }
   save_head(folder, Head {})
 }
 
 // Reads the saved views, and none of the events.
-pub fn read_box_score(folder: Path) -> BoxScore {
+pub fn read_box_score(folder: io.Folder) -> BoxScore {
   claim log.read never called
   claim if succeeds {
-    last read_head(from) returned head and from == folder and identical(result, head.box)
+    last read_head(_) returned head and identical(result, head.box)
   }
 
-  _lock = lock(folder, shared: true)
+  _lock = folder.lock(shared: true)
   read_head(folder).box
 }
 
-pub fn read_snapshot(folder: Path) -> Snapshot {
+pub fn read_snapshot(folder: io.Folder) -> Snapshot {
   claim if succeeds {
-    last read_head(from) returned head and from == folder and identical(result.box, head.box)
+    last read_head(_) returned head and identical(result.box, head.box)
   }
 
   claim every past: [Change], logged: [Change] {
     if succeeds and was_found(folder, past, logged) { result.game == replayed([], past) }
   }
 
-  _lock = lock(folder, shared: true)
+  _lock = folder.lock(shared: true)
   head = read_head(folder)
   Snapshot { game: log.read(folder, head.mark), box: head.box }
 }
 
 // Makes all of the changes or none, and returns them once they're on the disk. Only the game that
 // they leave has to be legal, so a substitution can be corrected along with the plays that follow.
-pub fn commit(folder: Path, requests: [Request]) -> List<Change> {
+pub fn commit(folder: io.Folder, requests: [Request]) -> List<Change> {
   // Nothing is acknowledged until it's committed, or committed until it's in the log.
-  claim if succeeds { io.save returned _ }
+  claim if succeeds { io.Folder.save returned _ }
   claim before save_head(_, head) { last log.append returned mark and head.mark == mark }
 
   // It waits for its turn before it looks.
-  claim before read_head(_) { io.lock(shared: false) returned _ }
+  claim before read_head(_) { io.Folder.lock(shared: false) returned _ }
 
   // So that the calls which these claims name are the only ones.
   claim read_head.calls.size <= 1 and changes.number.calls.size <= 1
   claim log.append.calls.size <= 1 and save_head.calls.size <= 1
 
   // The changes either follow the committed ones, or the whole game goes to a later generation.
-  claim before log.append(to, start, _) {
-    to == folder
-      and last read_head(from) returned head
-      and from == folder
+  claim before log.append(_, start, _) {
+    last read_head(_) returned head
       and (start == head.mark or start.generation > head.mark.generation)
   }
 
   // If the folder was right, the new head is right for the old changes followed by the new ones,
   // and for what its log then holds.
-  claim before save_head(to, head) {
-    to == folder
-      and last read_head(_) returned was
+  claim before save_head(_, head) {
+    last read_head(_) returned was
       and last changes.number(_, _) returned batch
       and last log.append(_, start, added) returned _
       and every past: [Change], logged: [Change] {
@@ -138,8 +137,8 @@ pub fn commit(folder: Path, requests: [Request]) -> List<Change> {
   }
 
   // An old log is only removed once the head that replaces it is on the disk.
-  claim before log.remove_older(from, mark) {
-    from == folder and last save_head(_, head) returned _ and head.mark == mark
+  claim before log.remove_older(_, mark) {
+    last save_head(_, head) returned _ and head.mark == mark
   }
 
   // A change is only written once the box score has accepted it.
@@ -148,7 +147,7 @@ pub fn commit(folder: Path, requests: [Request]) -> List<Change> {
   // New events at the end of the game don't need the earlier ones.
   claim if requests.all(request => request is :add(_)) { log.read never called }
 
-  _lock = lock(folder, shared: false)
+  _lock = folder.lock(shared: false)
   var head = read_head(folder)
   spec first_id = head.next_id
   spec first_box = head.box
@@ -199,17 +198,9 @@ pub fn commit(folder: Path, requests: [Request]) -> List<Change> {
   batch
 }
 
-fn lock(folder: Path, shared: Bool) -> io.Lock {
-  io.lock("{folder}/", shared: shared) catch io.Error { reason: :missing, .. } {
-    fail WrongFolder.holds_no_game
-  }
+fn holds_game_files(folder: io.Folder) -> Bool {
+  folder.list_names().any(name => name == head_name or log.generation_of(name) is not none)
 }
-
-fn holds_game_files(folder: Path) -> Bool {
-  io.list_names(folder).any(name => name == "head" or log.generation_of(name) is not none)
-}
-
-pub fn head_path(folder: Path) -> Path { "{folder}/head" }
 
 // The file is a checksum of four bytes, and then the Head.
 spec fn is_file_of(head: Head, saved: [u8]) -> Bool {
@@ -218,37 +209,37 @@ spec fn is_file_of(head: Head, saved: [u8]) -> Bool {
     and bytes.spells(saved[4..], head)
 }
 
-fn save_head(folder: Path, head: Head) {
-  claim before io.save(path, saved, durable) {
-    path == head_path(folder) and is_file_of(head, saved) and durable
+fn save_head(folder: io.Folder, head: Head) {
+  claim before io.Folder.save(_, name, saved, _, durable) {
+    name == head_name and is_file_of(head, saved) and durable
   }
 
-  claim if succeeds { io.save returned _ }
+  claim if succeeds { io.Folder.save returned _ }
 
   body = bytes.encode(head)
-  io.save(head_path(folder), concat([crc.crc32c(0, body).le_bytes(), body])) catch error {
+  folder.save(head_name, concat([crc.crc32c(0, body).le_bytes(), body])) catch error {
     fail Unconfirmed { error }
   }
 }
 
-fn read_head(folder: Path) -> Head {
-  claim before io.read(path, _) { path == head_path(folder) }
-  claim if succeeds { io.read returned _ }
+fn read_head(folder: io.Folder) -> Head {
+  claim before io.Folder.read(_, name, _) { name == head_name }
+  claim if succeeds { io.Folder.read returned _ }
 
   // What was saved reads back.
   claim every head: Head {
-    if last io.read(_, _) returned saved and is_file_of(head, saved) {
+    if last io.Folder.read(_, _, _) returned saved and is_file_of(head, saved) {
       succeeds and identical(result, head)
     }
   }
 
   proof maps_go_by_entries()
-  saved = io.read(head_path(folder)) catch io.Error { reason: :missing, .. } {
-    if holds_game_files(folder) { fail Damaged { file: "head" } }
+  saved = folder.read(head_name) catch io.Error { reason: :missing, .. } {
+    if holds_game_files(folder) { fail Damaged { file: head_name } }
     fail WrongFolder.holds_no_game
   }
 
-  checksum = saved.le32(0) else fail Damaged { file: "head" }
-  if crc.crc32c(0, saved[4..]) != checksum { fail Damaged { file: "head" } }
-  bytes.try_decode<Head>(saved[4..]) else fail Damaged { file: "head" }
+  checksum = saved.le32(0) else fail Damaged { file: head_name }
+  if crc.crc32c(0, saved[4..]) != checksum { fail Damaged { file: head_name } }
+  bytes.try_decode<Head>(saved[4..]) else fail Damaged { file: head_name }
 }

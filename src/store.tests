@@ -3,9 +3,11 @@ import ./samples { event, game_of, starters }
 
 with Fs, Disk, FileInfo, FileControl = FakeDisk.new()
 
+fn folder() -> io.Folder { io.Folder.open_or_create("game") }
+
 fn start_game(lines: [Text]) {
-  create("game")
-  _ = commit("game", (starters + lines).map(line => Request.add(event(line))))
+  create(folder())
+  _ = commit(folder(), (starters + lines).map(line => Request.add(event(line))))
 }
 
 fn saved_files() -> List<(Text, List<u8>)> {
@@ -14,33 +16,32 @@ fn saved_files() -> List<(Text, List<u8>)> {
 
 test "what's committed is read back, with its totals" {
   start_game(["home made a 2"])
-  _ = commit("game", [:amend(3, event("home made b 3"))])
+  _ = commit(folder(), [:amend(3, event("home made b 3"))])
   game = game_of(["home made b 3"])
-  expect read_snapshot("game") == Snapshot { game, box: box_score.recompute(game) }
-  expect read_box_score("game") == box_score.recompute(game)
+  expect read_snapshot(folder()) == Snapshot { game, box: box_score.recompute(game) }
+  expect read_box_score(folder()) == box_score.recompute(game)
 }
 
 test "a refused batch changes no byte" {
   start_game(["home made a 2"])
   files = saved_files()
   foul = Request.add(event("home foul b"))
-  expect commit("game", [foul, :add(event("home foul f"))]) fails Illegal { .. }
-  expect commit("game", [foul, :insert(3, event("home sub f for a"))]) fails Illegal { .. }
-  expect commit("game", [foul, :delete(9)]) fails NoSuchEvent { id: 9 }
+  expect commit(folder(), [foul, :add(event("home foul f"))]) fails Illegal { .. }
+  expect commit(folder(), [foul, :insert(3, event("home sub f for a"))]) fails Illegal { .. }
+  expect commit(folder(), [foul, :delete(9)]) fails NoSuchEvent { id: 9 }
   expect saved_files() == files
 }
 
 test "a game is neither made by accident nor started over" {
-  expect read_box_score("game") fails WrongFolder.holds_no_game
-  io.make_folders("game")
-  expect commit("game", [:delete(1)]) fails WrongFolder.holds_no_game
+  expect read_box_score(folder()) fails WrongFolder.holds_no_game
+  expect commit(folder(), [:delete(1)]) fails WrongFolder.holds_no_game
   start_game([])
-  expect create("game") fails WrongFolder.holds_a_game
+  expect create(folder()) fails WrongFolder.holds_a_game
 
   // A log that has lost its head isn't taken for a game with no events.
   io.remove("game/head")
-  expect create("game") fails WrongFolder.holds_a_game
-  expect read_box_score("game") fails Damaged { file: "head" }
+  expect create(folder()) fails WrongFolder.holds_a_game
+  expect read_box_score(folder()) fails Damaged { file: "head" }
 }
 
 test "a head that's changed or cut short at any byte is noticed" {
@@ -51,7 +52,7 @@ test "a head that's changed or cut short at any byte is noticed" {
     damaged[at] ^= 1
     for contents in [damaged, copy saved[..at]] {
       io.save("game/head", contents)
-      expect read_box_score("game") fails Damaged { file: "head" }
+      expect read_box_score(folder()) fails Damaged { file: "head" }
     }
   }
 }
@@ -59,7 +60,7 @@ test "a head that's changed or cut short at any byte is noticed" {
 test "a head that has the right checksum but can't be decoded is damage" {
   start_game([])
   io.save("game/head", concat([crc.crc32c(0, [0xff]).le_bytes(), [0xff]]))
-  expect read_box_score("game") fails Damaged { file: "head" }
+  expect read_box_score(folder()) fails Damaged { file: "head" }
 }
 
 // The bytes that the disk has handed over so far, from any file.
@@ -72,54 +73,54 @@ test "adding an event and reading the totals each read just the head, however lo
   start_game(List.filled(500, "home foul a"))
   (head_size, log_size) = (io.read("game/head").size, io.read("game/events.0").size)
   start = bytes_read()
-  _ = read_box_score("game")
+  _ = read_box_score(folder())
   expect bytes_read() - start == head_size
-  _ = commit("game", [:add(event("home foul a"))])
+  _ = commit(folder(), [:add(event("home foul a"))])
   expect bytes_read() - start == 2 * head_size
 
   // The count does notice when the log is read.
-  _ = read_snapshot("game")
+  _ = read_snapshot(folder())
   expect bytes_read() - start > 3 * head_size + log_size
 }
 
 // Amends event 3 that many times, in one batch.
 fn amend_often(times: Size, line: Str) {
-  _ = commit("game", List.filled(times, Request.amend(3, event(line))))
+  _ = commit(folder(), List.filled(times, Request.amend(3, event(line))))
 }
 
 test "a log with many corrections is replaced by one with just the events" {
   start_game(["home made a 2", "home foul a"])
   amend_often(log.max_corrections, "home made b 3")
   expect io.list_names("game") == ["events.0", "head"]
-  _ = commit("game", [:delete(4)])
+  _ = commit(folder(), [:delete(4)])
   expect io.list_names("game") == ["events.1", "head"]
 
   game = game_of(["home made b 3"])
-  expect read_snapshot("game") == Snapshot { game, box: box_score.recompute(game) }
+  expect read_snapshot(folder()) == Snapshot { game, box: box_score.recompute(game) }
   expect io.read("game/events.1").size == game.sum(entry => bytes.encode(Change.added(entry)).size)
 
   // The deleted event's id is still spent.
-  expect commit("game", [:add(event("home foul a"))]) is [:added(Entry { id: 5, .. })]
+  expect commit(folder(), [:add(event("home foul a"))]) is [:added(Entry { id: 5, .. })]
 }
 
 test "a game with every event deleted can be compacted and played on" {
   start_game(["home foul a"])
   amend_often(log.max_corrections, "home foul b")
-  _ = commit("game", [:delete(1), :delete(2), :delete(3)])
-  expect read_snapshot("game") == Snapshot { game: [], box: BoxScore {} }
-  _ = commit("game", [:add(event(starters[0]))])
-  expect read_snapshot("game").game == [Entry { id: 4, event: event(starters[0]) }]
+  _ = commit(folder(), [:delete(1), :delete(2), :delete(3)])
+  expect read_snapshot(folder()) == Snapshot { game: [], box: BoxScore {} }
+  _ = commit(folder(), [:add(event(starters[0]))])
+  expect read_snapshot(folder()).game == [Entry { id: 4, event: event(starters[0]) }]
 }
 
 test "what an unfinished compaction left is ignored, and then cleared away" {
   start_game(["home foul a"])
   io.save("game/events.1", "half".repeat(1000))
   io.save("game/events.txt", "the scorekeeper's own file")
-  expect read_snapshot("game").game == game_of(["home foul a"])
+  expect read_snapshot(folder()).game == game_of(["home foul a"])
   (times, kept) = each((1, "events.0"), (log.max_corrections + 1, "events.1"))
   amend_often(times, "home foul b")
   expect io.list_names("game") == [kept, "events.txt", "head"]
-  expect read_snapshot("game").game == game_of(["home foul b"])
+  expect read_snapshot(folder()).game == game_of(["home foul b"])
 }
 
 test "a replaced log that wasn't removed is ignored, and then cleared away" {
@@ -127,7 +128,7 @@ test "a replaced log that wasn't removed is ignored, and then cleared away" {
   replaced = io.read("game/events.0")
   amend_often(log.max_corrections + 1, "home foul b")
   io.save("game/events.0", replaced)
-  expect read_snapshot("game").game == game_of(["home foul b"])
-  _ = commit("game", [:add(event("home foul c"))])
+  expect read_snapshot(folder()).game == game_of(["home foul b"])
+  _ = commit(folder(), [:add(event("home foul c"))])
   expect io.list_names("game") == ["events.1", "head"]
 }
