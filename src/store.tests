@@ -132,3 +132,14 @@ test "a replaced log that wasn't removed is ignored, and then cleared away" {
   _ = commit(folder(), [:add(event("home foul c"))])
   expect io.list_names("game") == ["events.1", "head"]
 }
+
+test "a scorekeeper's own files are kept, though their names resemble a log's" {
+  start_game(["home foul a"])
+  name = each("events.20270106", "events.3", "events.01", "events.00", "events.2027/head")
+  if name.has('/') { folder().make_folders("events.2027") }
+  folder().save(name, "a backup")
+  _ = commit(folder(), [:add(event("home foul b"))])
+  amend_often(log.max_corrections + 1, "home foul c")
+  expect folder().read_text(name) == "a backup"
+  expect read_snapshot(folder()).game == game_of(["home foul c", "home foul b"])
+}
