@@ -38,7 +38,7 @@ pub spec fn holds(folder: io.Folder, mark: Mark, history: [Change]) -> Bool {
   }
 }
 
-fn file_name(generation: Size) -> Text { "events.{generation}" }
+fn file_name(generation: Int) -> Text { "events.{generation}" }
 
 // Returns none if the file isn't a log.
 pub fn generation_of(name: Str) -> u64? { (try name.strip_prefix("events.")).to_u64() }
@@ -63,10 +63,8 @@ pub fn append(folder: io.Folder, mark: Mark, added: [Change]) -> Mark {
   claim before io.File.sync(file) { file.name == name and io.File.write_at returned _ }
   claim before io.Folder.open_to_write(_, _, _, _, durable) { durable }
 
-  // It removes only later logs, which were never committed.
-  claim before remove_log(_, log_name) {
-    generation_of(log_name) is some(generation) and generation > mark.generation
-  }
+  // It removes only the one file that an unfinished compaction could have left.
+  claim before remove_log(_, log_name) { log_name == file_name(mark.generation + 1) }
 
   claim if succeeds { result.generation == mark.generation }
   claim every history: [Change] {
@@ -122,8 +120,9 @@ pub fn compact(folder: io.Folder, mark: Mark, game: [Entry]) -> Mark {
 
 // Removes the logs that compactions have replaced.
 pub fn remove_older(folder: io.Folder, mark: Mark) {
+  // Each has a name that this game's log once had.
   claim before remove_log(_, name) {
-    generation_of(name) is some(generation) and generation < mark.generation
+    any generation in 0..mark.generation { name == file_name(generation) }
   }
 
   remove_logs(folder, generation => generation < mark.generation)
@@ -137,7 +136,11 @@ fn remove_logs(folder: io.Folder, is_unwanted: fn(u64) -> Bool) {
   }
 }
 
-fn remove_log(folder: io.Folder, name: Str) { folder.remove(name) }
+fn remove_log(folder: io.Folder, name: Str) {
+  claim before io.Folder.remove(_, removed, _) { removed == name }
+
+  folder.remove(name)
+}
 
 // Returns the game's events as they stand at the mark.
 pub fn read(folder: io.Folder, mark: Mark) -> List<Entry> {
