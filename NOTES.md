@@ -37,6 +37,7 @@
   GAME may be a symbolic link, but `head` and the log may not.
 - Damage to committed bytes is reported, and never repaired or skipped. `add` doesn't read the log, so
   it only notices one that's short or missing. `events`, `check` and corrections notice the rest.
-- Any file in a game's folder that's named `events.` and a number is taken for a log, and the next
-  change removes it unless it's the current one. Keep copies elsewhere.
+- If the log is `events.N`, the names `events.0` to `events.N+1` belong to the game, and a change
+  removes all but the log. Other files are left alone. But a folder that has any `events.N` and no
+  `head` is taken for a damaged game, so `new` refuses it.
 - If a replaced log can't be removed, the change still succeeds, with a warning.

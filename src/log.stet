@@ -40,8 +40,11 @@ pub spec fn holds(folder: io.Folder, mark: Mark, history: [Change]) -> Bool {
 
 fn file_name(generation: Int) -> Text { "events.{generation}" }
 
-// Returns none if the file isn't a log.
-pub fn generation_of(name: Str) -> u64? { (try name.strip_prefix("events.")).to_u64() }
+// Returns none unless a log could have exactly this name.
+pub fn generation_of(name: Str) -> Size? {
+  generation = try Size.of(try (try name.strip_prefix("events.")).to_int())
+  if name == file_name(generation) { generation } else { none }
+}
 
 fn Mark.damage(self) -> Damaged { Damaged { file: file_name(@generation) } }
 
@@ -90,7 +93,7 @@ pub fn append(folder: io.Folder, mark: Mark, added: [Change]) -> Mark {
   size = file.size()
   if size < mark.size { fail mark.damage() }
   if size > mark.size { file.resize(mark.size) }
-  remove_logs(folder, generation => generation > mark.generation)
+  remove_logs(folder, generation => generation == mark.generation + 1)
   file.write_at(mark.size, records)
   file.sync()
   Mark {
@@ -128,7 +131,7 @@ pub fn remove_older(folder: io.Folder, mark: Mark) {
   remove_logs(folder, generation => generation < mark.generation)
 }
 
-fn remove_logs(folder: io.Folder, is_unwanted: fn(u64) -> Bool) {
+fn remove_logs(folder: io.Folder, is_unwanted: fn(Size) -> Bool) {
   for name in folder.list_names() {
     if generation_of(name) is some(generation) and is_unwanted(generation) {
       remove_log(folder, name)
