@@ -1,3 +1,4 @@
+import file_details
 import system { FakeDisk }
 import ./samples { event, game_of, starters }
 
@@ -142,4 +143,35 @@ test "a scorekeeper's own files are kept, though their names resemble a log's" {
   amend_often(log.max_corrections + 1, "home foul c")
   expect folder().read_text(name) == "a backup"
   expect read_snapshot(folder()).game == game_of(["home foul c", "home foul b"])
+}
+
+fn modes() -> List<Int> {
+  io.list_names("game").map(name => {
+    found = file_details.metadata("game/{name}", false) else panic("it was just listed")
+    found.mode
+  })
+}
+
+// The modes 600 and 664: a private game, and one that a group of scorekeepers shares.
+const unusual_modes: List<Int> = [0x180, 0x1b4]
+
+test "a compaction keeps the log's permissions, and the head's" {
+  start_game(["home foul a"])
+  (log_mode, head_mode) = (each(unusual_modes), each(unusual_modes))
+  file_details.chmod("game/events.0", log_mode)
+  file_details.chmod("game/head", head_mode)
+  if each(false, true) { io.save("game/events.1", "left by an unfinished compaction") }
+  amend_often(log.max_corrections + 1, "home foul b")
+  expect io.list_names("game") == ["events.1", "head"]
+  expect modes() == [log_mode, head_mode]
+}
+
+test "a game's first log gets the head's permissions, even if it's compacted at once" {
+  create(folder())
+  mode = each(unusual_modes)
+  file_details.chmod("game/head", mode)
+  lineup = event(starters[0])
+  amendments = List.filled(each(0, log.max_corrections + 1), Request.amend(1, lineup))
+  _ = commit(folder(), [Request.add(lineup)] + amendments)
+  expect modes() == [mode, mode]
 }
