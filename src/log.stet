@@ -66,6 +66,9 @@ pub fn append(folder: io.Folder, mark: Mark, added: [Change]) -> Mark {
   claim before io.File.sync(file) { file.name == name and io.File.write_at returned _ }
   claim before io.Folder.open_to_write(_, _, _, _, durable) { durable }
 
+  // A file that's created just by opening it would get the default permissions, not the game's.
+  claim before io.Folder.open_to_write(_, _, create) { not create }
+
   // It removes only the one file that an unfinished compaction could have left.
   claim before remove_log(_, log_name) { log_name == file_name(mark.generation + 1) }
 
