@@ -40,4 +40,6 @@
 - If the log is `events.N`, the names `events.0` to `events.N+1` belong to the game, and a change
   removes all but the log. Other files are left alone. But a folder that has any `events.N` and no
   `head` is taken for a damaged game, so `new` refuses it.
+- A new log gets the permissions of the one that it replaces, or of `head` if that one was empty or
+  there was none.
 - If a replaced log can't be removed, the change still succeeds, with a warning.

@@ -49,8 +49,9 @@ pub fn generation_of(name: Str) -> Size? {
 fn Mark.damage(self) -> Damaged { Damaged { file: file_name(@generation) } }
 
 // Clears away what was never committed, writes changes after the mark, and returns the mark that
-// would commit them.
-pub fn append(folder: io.Folder, mark: Mark, added: [Change]) -> Mark {
+// would commit them. If the mark commits nothing, its file is made afresh, with the permissions of
+// the file `like`.
+pub fn append(folder: io.Folder, mark: Mark, added: [Change], like: Str) -> Mark {
   // The mark's file is left with its committed part, and then the records of the changes.
   spec name = folder.name_of(file_name(mark.generation))
   claim before io.File.resize(file, size) {
@@ -64,13 +65,18 @@ pub fn append(folder: io.Folder, mark: Mark, added: [Change]) -> Mark {
   // Both the records and the file's name are on the disk when it returns.
   claim if succeeds { io.File.sync returned _ }
   claim before io.File.sync(file) { file.name == name and io.File.write_at returned _ }
-  claim before io.Folder.open_to_write(_, _, _, _, durable) { durable }
+  claim if succeeds and mark.size == 0 { io.Folder.sync returned _ }
+  claim before io.Folder.sync(_, synced) { synced == "" and io.Folder.create_new returned _ }
 
   // A file that's created just by opening it would get the default permissions, not the game's.
   claim before io.Folder.open_to_write(_, _, create) { not create }
+  claim before io.Folder.create_new(_, _, replacing) { replacing == like }
 
-  // It removes only the one file that an unfinished compaction could have left.
-  claim before remove_log(_, log_name) { log_name == file_name(mark.generation + 1) }
+  // It removes only what an unfinished compaction could have left, or a log with nothing committed.
+  claim before remove_log(_, log_name) {
+    log_name == file_name(mark.generation + 1)
+      or (log_name == file_name(mark.generation) and mark.size == 0)
+  }
 
   claim if succeeds { result.generation == mark.generation }
   claim every history: [Change] {
@@ -86,11 +92,15 @@ pub fn append(folder: io.Folder, mark: Mark, added: [Change]) -> Mark {
   }
 
   records = encode(added)
-  file = folder.open_to_write(
-    file_name(mark.generation),
-    create: mark.size == 0,
-  ) catch io.Error { reason: :missing, .. } {
-    fail mark.damage()
+  file = if mark.size == 0 {
+    create_log(folder, file_name(mark.generation), like)
+  } else {
+    folder.open_to_write(
+      file_name(mark.generation),
+      create: false,
+    ) catch io.Error { reason: :missing, .. } {
+      fail mark.damage()
+    }
   }
 
   size = file.size()
@@ -107,13 +117,21 @@ pub fn append(folder: io.Folder, mark: Mark, added: [Change]) -> Mark {
   }
 }
 
+fn create_log(folder: io.Folder, name: Str, like: Str) -> io.File {
+  remove_log(folder, name)
+  file = folder.create_new(name, replacing: like)
+  folder.sync()
+  file
+}
+
 pub fn Mark.corrections_with(self, added: [Change]) -> Size {
   @corrections + added.count(change => change is not :added(_))
 }
 
 // Writes the game as it stands to the next generation's file, and returns the mark that would
-// commit that. The old file is left alone, since it's the committed one until then.
-pub fn compact(folder: io.Folder, mark: Mark, game: [Entry]) -> Mark {
+// commit that. The old file is left alone, since it's the committed one until then. The new one
+// gets its permissions, or those of the file `like` if the mark commits nothing.
+pub fn compact(folder: io.Folder, mark: Mark, game: [Entry], like: Str) -> Mark {
   claim before append(_, start, added) {
     start.generation > mark.generation
       and start.covers([])
@@ -121,7 +139,8 @@ pub fn compact(folder: io.Folder, mark: Mark, game: [Entry]) -> Mark {
       and replayed([], added) == game
   }
 
-  append(folder, Mark { generation: mark.generation + 1 }, changes.additions(game))
+  replaced = if mark.size == 0 { "{like}" } else { file_name(mark.generation) }
+  append(folder, Mark { generation: mark.generation + 1 }, changes.additions(game), like: replaced)
 }
 
 // Removes the logs that compactions have replaced.

@@ -6,10 +6,12 @@ with Fs, Disk, FileInfo, FileControl = FakeDisk.new()
 
 fn folder() -> io.Folder { io.Folder.open_to_edit(".") }
 
+fn appended(mark: Mark, added: [Change]) -> Mark { append(folder(), mark, added, like: "head") }
+
 test "a log reads as it stood at each mark" {
   game = game_of(["home foul a"])
-  first = append(folder(), Mark {}, additions(game))
-  second = append(folder(), first, [:deleted(3)])
+  first = appended(Mark {}, additions(game))
+  second = appended(first, [:deleted(3)])
   expect read(folder(), Mark {}).is_empty()
   expect read(folder(), first) == game
   expect read(folder(), second) == game[..2]
@@ -17,15 +19,15 @@ test "a log reads as it stood at each mark" {
 
 test "the next write cuts off what was never committed" {
   game = game_of(["home foul a", "home foul b"])
-  mark = append(folder(), Mark {}, additions(game[..2]))
-  _ = append(folder(), mark, additions(game[2..]))
-  next = append(folder(), mark, [:deleted(2)])
+  mark = appended(Mark {}, additions(game[..2]))
+  _ = appended(mark, additions(game[2..]))
+  next = appended(mark, [:deleted(2)])
   expect read(folder(), next) == game[..1]
   expect io.read("events.0").size == next.size
 }
 
 test "a change to any committed byte is noticed" {
-  mark = append(folder(), Mark {}, additions(game_of([])))
+  mark = appended(Mark {}, additions(game_of([])))
   saved = io.read("events.0")
   for at in 0..saved.size {
     var damaged = copy saved
@@ -36,7 +38,7 @@ test "a change to any committed byte is noticed" {
 }
 
 test "a log that's short or missing is neither read nor added to" {
-  mark = append(folder(), Mark {}, additions(game_of([])))
+  mark = appended(Mark {}, additions(game_of([])))
   if each(true, false) {
     io.remove("events.0")
   } else {
@@ -44,7 +46,7 @@ test "a log that's short or missing is neither read nor added to" {
   }
 
   expect read(folder(), mark) fails Damaged { .. }
-  expect append(folder(), mark, [:deleted(1)]) fails Damaged { .. }
+  expect appended(mark, [:deleted(1)]) fails Damaged { .. }
 }
 
 test "records that have the right checksum but aren't a game are damage" {

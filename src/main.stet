@@ -22,6 +22,8 @@ claim never uses files except [
   io.Folder.list_names,
   io.Folder.lock,
   io.Folder.open_to_write,
+  io.Folder.create_new,
+  io.Folder.sync,
   io.File.size,
   io.File.resize,
   io.File.write_at,
@@ -36,6 +38,7 @@ claim never uses files except [run]
 claim never uses io.Folder.save except [store.save_head]
 claim never uses store.save_head except [store.create, store.commit]
 claim never uses io.Folder.open_to_write except [log.append]
+claim never uses io.Folder.create_new except [log.append]
 claim never uses log.append except [store.commit]
 claim never uses io.Folder.remove except [log.remove_log]
 claim never uses log.remove_log except [log.append, log.remove_older]

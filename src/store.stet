@@ -170,7 +170,7 @@ pub fn commit(folder: io.Folder, requests: [Request]) -> List<Change> {
       if is_right(first_box, replayed([], past)) { is_right(head.box, replayed([], past + batch)) }
     }
 
-    head.mark = log.append(folder, head.mark, batch)
+    head.mark = log.append(folder, head.mark, batch, like: head_name)
   } else {
     was = log.read(folder, head.mark)
     var now = copy was
@@ -185,9 +185,9 @@ pub fn commit(folder: io.Folder, requests: [Request]) -> List<Change> {
     }
 
     head.mark = if head.mark.corrections_with(batch) > log.max_corrections {
-      log.compact(folder, head.mark, now)
+      log.compact(folder, head.mark, now, like: head_name)
     } else {
-      log.append(folder, head.mark, batch)
+      log.append(folder, head.mark, batch, like: head_name)
     }
   }
 
