@@ -48,6 +48,13 @@ test "events are acknowledged and listed with their ids" with scenarios {
   })
 }
 
+test "a name with a space isn't taken for two players" with scenarios {
+  with_game([], () => {
+    expect run_command("game add home lineup 'Mary Jo' Bea Cy Di")
+      == failure(2, "a name can't hold spaces or control characters")
+  })
+}
+
 test "the players' and the lineups' totals" with scenarios {
   lines: List<Text> = [
     "home made a 3 assist b",
