@@ -55,6 +55,25 @@ test "a name with a space isn't taken for two players" with scenarios {
   })
 }
 
+test "an event is one argument, or has one argument for each of its words" {
+  line = each(
+    "home lineup a b c d e",
+    "home sub f for a",
+    "home made a 2 assist b",
+    "home missed a 3",
+    "home foul a",
+  )
+  words = line.words().map(word => "{word}")
+  expect event_of(words) == samples.event(line)
+  expect event_of([line]) == samples.event(line)
+
+  // Any two words are run together, or a blank argument comes between them, as from a variable.
+  at = each(1..words.size)
+  (left, right) = (words[at - 1], words[at])
+  muddled: List<Text> = each(["{left} {right}"], ["{left}\t{right}"], [left, "", right])
+  expect event_of(words[..at - 1] + muddled + words[at + 1..]) fails Mistake
+}
+
 test "the players' and the lineups' totals" with scenarios {
   lines: List<Text> = [
     "home made a 3 assist b",
