@@ -21,6 +21,8 @@
 
 ## Other rules that a user would notice
 - Names are compared exactly as they're typed. The same name on both sides is two players.
+- On the command line, an event is either one argument or one for each word. So a quoted name that
+  has a space is refused, and so is an empty argument.
 - There's no roster, clock or foul limit. Any new name can come on, and minutes aren't counted.
 - A play is refused until both sides have a lineup.
 - A correction is also refused if a later substitution would take off someone who isn't on the court,

@@ -77,7 +77,12 @@ table Exit    | code: u8 {
   output_lost | 5
 }
 
-fn event_of(words: Words) -> Event { notation.parse_event(words.join(" ").words().list()) }
+// An event may be quoted as a whole. Otherwise each argument is one of its words.
+fn event_of(words: Words) -> Event {
+  notation.parse_event(
+    if words is [line] { line.words().list() } else { words.map(word => word[..]) }
+  )
+}
 
 fn commit(folder: io.Folder, requests: [Request]) -> Text {
   // Only what the store has committed is acknowledged.

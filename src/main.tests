@@ -51,7 +51,7 @@ test "events are acknowledged and listed with their ids" with scenarios {
 test "a name with a space isn't taken for two players" with scenarios {
   with_game([], () => {
     expect run_command("game add home lineup 'Mary Jo' Bea Cy Di")
-      == failure(2, "a name can't hold spaces or control characters")
+      == failure(2, "a name can't be empty, or hold spaces or control characters")
   })
 }
 

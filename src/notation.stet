@@ -4,7 +4,7 @@ import ./events { Action, Event, Id, Name, Shot, Side }
 
 pub table Mistake | message: Str {
   side            | "an event begins with home or away"
-  name            | "a name can't hold spaces or control characters"
+  name            | "a name can't be empty, or hold spaces or control characters"
   lineup          | "expected: lineup, and five different names"
   substitution    | "expected: sub ENTERING for LEAVING"
   shot            | "expected: made NAME 1|2|3 [assist NAME], or missed NAME 1|2|3"
