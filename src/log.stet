@@ -133,7 +133,7 @@ pub fn Mark.corrections_with(self, added: [Change]) -> Size {
 // gets its permissions, or those of the file `like` if the mark commits nothing.
 pub fn compact(folder: io.Folder, mark: Mark, game: [Entry], like: Str) -> Mark {
   claim before append(_, start, added) {
-    start.generation > mark.generation
+    start.generation == mark.generation + 1
       and start.covers([])
       and can_replay([], added)
       and replayed([], added) == game

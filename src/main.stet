@@ -126,9 +126,9 @@ fn run(path: Path, command: Command) -> Text {
     store.commit returned _
   }
 
-  claim if command is :events | :players | :lineups | :check {
-    store.commit never called and store.create never called
-  }
+  claim if command is :events | :players | :lineups | :check { store.commit never called }
+
+  claim if command is not :new { io.make_folders never called and store.create never called }
 
   // Recording events and printing the totals read nothing but the head.
   claim before io.Folder.read(_, name, _) { name == store.head_name }

@@ -99,10 +99,10 @@ pub fn commit(folder: io.Folder, requests: [Request]) -> List<Change> {
   claim read_head.calls.size <= 1 and changes.number.calls.size <= 1
   claim log.append.calls.size <= 1 and save_head.calls.size <= 1
 
-  // The changes either follow the committed ones, or the whole game goes to a later generation.
+  // The changes either follow the committed ones, or the whole game goes to the next generation.
   claim before log.append(_, start, _) {
     last read_head(_) returned head
-      and (start == head.mark or start.generation > head.mark.generation)
+      and (start == head.mark or start.generation == head.mark.generation + 1)
   }
 
   // If the folder was right, the new head is right for the old changes followed by the new ones,
