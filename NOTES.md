@@ -7,6 +7,17 @@
   by someone off the court, so no.
 - **Who gets free throws that are shot after a substitution?** The lineup that's on the court at that
   point in the sequence. To credit the earlier one, record the substitution after them.
+- **Should `add` refuse a log that's damaged in the middle?** It acknowledges the event, which
+  `events` then can't list. Noticing would mean reading the whole log for each event, against rule 6.
+  There's also no command that salvages the undamaged events.
+- **Should a batch need a closing line?** If its writer dies between two lines, `apply` commits the
+  lines that arrived. A required `end` would catch that, but would break today's batches.
+- **Must a partial restore be noticed?** An older `head` that's copied back alone looks like a kill
+  before the later commits. `check` passes, and the next change erases the later events. A copy made
+  of hard links (`cp -al`) shares its log, so changing both damages one. For now, copy and restore
+  whole folders, with real copies.
+- **May the game keep its claim on the names next to its log's?** A copy of `events.0` named
+  `events.1` looks like an unfinished compaction, and is removed. The cure is a new file layout.
 
 ## Rules that must always hold
 1. The totals that I read are what recomputing them from the committed events would give, after any

@@ -88,8 +88,10 @@ committed, its totals equal a recomputation of that game, and its ids were given
 - The bytes written to `head` and to the log read back as the same totals and the same game.
 - A change reaches the log only once it's accepted, `head` is replaced only once the log is synced,
   and a change is acknowledged only once `head` is saved. Only `new` and a commit write files.
-- A log is only written or cut at the end of its committed part, and only a log of another
-  generation than the committed one is removed.
+- A log is only written or cut at the end of its committed part. A file is only removed if it has
+  the name of one of the game's earlier logs or of its next one, or is a log with nothing committed.
+- A command opens the game's folder once, and reaches every file through it. So renaming the folder
+  meanwhile can't mix two games.
 - `add`, `players`, `lineups` and a batch of additions read the contents of no file but `head`.
 
 Those proofs stop at the calls that read and write files. Each is about one command, and takes it as
@@ -101,7 +103,8 @@ Only tested:
   commands apart. A simulated disk tries a kill, a power cut and an error at each file operation,
   including those of compaction and recovery, with different changes after it, and with several
   commands at once. A script kills the real program.
-- That a command goes through when the disk works, and that damaged files are reported.
+- That a command goes through when the disk works, that damaged files are reported, and that a new
+  log has the game's permissions.
 - Reading commands and printing, including the wording of acknowledgments. Random games and
   corrections go through every command, and after each change the answer, the events and the totals
   are compared with a plain model, which also checks each shot's points.
