@@ -8,8 +8,8 @@
 - **Who gets free throws that are shot after a substitution?** The lineup that's on the court at that
   point in the sequence. To credit the earlier one, record the substitution after them.
 - **Should `add` refuse a log that's damaged in the middle?** It acknowledges the event, which
-  `events` then can't list. Noticing would mean reading the whole log for each event, against rule 6.
-  There's also no command that salvages the undamaged events.
+  `events` then can't list. Noticing would mean reading the whole log for each event, against
+  rule 6. There's also no command that salvages the undamaged events.
 - **Should a batch need a closing line?** If its writer dies between two lines, `apply` commits the
   lines that arrived. A required `end` would catch that, but would break today's batches.
 - **Must a partial restore be noticed?** An older `head` that's copied back alone looks like a kill
@@ -46,8 +46,8 @@
   of a line is refused.
 - A command that's killed before it acknowledges, or that says "may or may not have been saved", has
   made all of its change or none. Look at `events` before repeating an `add` or an `insert`.
-- A command keeps to the game that GAME named when it began, even if the folder is renamed meanwhile.
-  GAME may be a symbolic link, but `head` and the log may not.
+- A command keeps to the game that GAME named when it began, even if the folder is renamed
+  meanwhile. GAME may be a symbolic link, but `head` and the log may not.
 - Damage to committed bytes is reported, and never repaired or skipped. `add` doesn't read the log, so
   it only notices one that's short or missing. `events`, `check` and corrections notice the rest.
 - If the log is `events.N`, the names `events.0` to `events.N+1` belong to the game, and a change
