@@ -278,6 +278,43 @@ test "every answer matches a plain model, after every change" (seed: u32) with s
   })
 }
 
+// The release before the game clock saved these. One has just the starters. The other goes on with
+// the changes in `old_changes`.
+const old_starters = embed "../test/old_games/starters/"
+const old_played = embed "../test/old_games/played/"
+
+const old_changes: List<Text> = [
+  "add home made a 3 assist b",
+  "add away foul v",
+  "add away made v 1",
+  "insert 5 home sub f for a",
+  "amend 5 away made v 2",
+  "delete 4",
+]
+
+// Puts one of those in the game's folder, and returns its model.
+fn restore_old_game(has_plays: Bool) -> Model {
+  for (name, contents) in if has_plays { old_played } else { old_starters } {
+    write_file("game/{name}", contents)
+  }
+
+  var saved = Model {}
+  _ = saved.apply(starters.map(line => "add {line}"))
+  if has_plays { _ = saved.apply(old_changes) }
+  saved
+}
+
+test "a game that was saved before there was a clock opens, and can be changed" with scenarios {
+  scenarios.run(main, autostart: false, () => {
+    var expected = restore_old_game(has_plays: each(false, true))
+    expect_same_as(expected)
+    for request in ["add home foul b", "amend 2 away lineup u v w x y"] {
+      expect run_command("game {request}") == answer_of(edit expected, [request])
+      expect_same_as(expected)
+    }
+  })
+}
+
 const reads: List<Text> = ["game events", "game players", "game lineups", "game check"]
 const first_plays: List<Text> = ["home sub f for a", "home made b 2", "away made v 3"]
 

@@ -1,0 +1,1 @@
+ац]┌╞.ь]б╠cюFeAaAbAcAdAeац]┌╞.ь]б╠cю╠сeAvAwAxAyAz
