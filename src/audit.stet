@@ -1,12 +1,13 @@
 // Checks a saved box score against a full recomputation.
 import ./box_score { BoxScore, Illegal, is_right }
-import ./events { Entry }
+import ./events { Entry, Side }
 import ./stats { Stat, Subject }
 import ./views { Views }
 
 pub type Finding =
   | illegal(Illegal)
   | wrong_court
+  | wrong_clock
   | wrong_total(subject: Subject, stat: Stat, saved: Int, recomputed: Int)
 
 pub fn findings(saved: BoxScore, game: [Entry]) -> List<Finding> {
@@ -14,7 +15,11 @@ pub fn findings(saved: BoxScore, game: [Entry]) -> List<Finding> {
 
   recomputed = box_score.recompute(game) catch illegal { return [:illegal(illegal)] }
   var found = wrong_totals(saved.views, recomputed.views)
-  if saved.court != recomputed.court { found.push(:wrong_court) }
+  if Side.all.any(side => saved.court.five(side) != recomputed.court.five(side)) {
+    found.push(:wrong_court)
+  }
+
+  if saved.court.clock != recomputed.court.clock { found.push(:wrong_clock) }
   found
 }
 

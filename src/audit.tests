@@ -13,3 +13,10 @@ test "a wrong court and an illegal game are found" {
   expect findings(saved, game_of(["home sub f for a"])) == [:wrong_court]
   expect findings(saved, game_of(["home foul f"])) is [:illegal(_)]
 }
+
+test "a wrong clock is found" {
+  saved = box_score.recompute(game_of(["period 10:00"]))
+  expect findings(saved, game_of(["period 10:00"])).is_empty()
+  expect findings(saved, game_of(["period 12:00"])) == [:wrong_clock]
+  expect findings(saved, game_of([])) == [:wrong_clock]
+}

@@ -1,11 +1,28 @@
 // Keeps the views in step with a game's events.
+import bytes { Bytes }
 import ./court { Court, Fault, allows }
 import ./events { Entry }
+import ./game_clock { GameClock }
 import ./stats { Stat, Subject, credit }
 import ./views { Direction, Views }
 
 // All that's needed to record a game's next event without reading its earlier ones.
 pub data BoxScore { court: Court = Court {}, views: Views = Views() }
+
+pub BoxScore is Bytes {
+  version = 2
+
+  // Every play adds to some total, so the views show whether there has been one.
+  fn upgrade(take old: BoxScoreV1) -> BoxScore {
+    clock = if old.views.rows.is_empty() { GameClock.not_started } else { GameClock.untimed }
+    BoxScore { court: Court { ..old.court, clock }, views: old.views }
+  }
+}
+
+// A box score as it was saved before games had a clock.
+data BoxScoreV1 { court: Court = Court {}, views: Views = Views() }
+
+pub BoxScoreV1 is Bytes
 
 // The first event that couldn't have happened.
 pub data Illegal { entry: Entry, fault: Fault }
@@ -102,7 +119,8 @@ pub fn BoxScore.correct(edit self, was: [Entry], now: [Entry]) {
 data Stretch { start: Size, kept: Size }
 
 // The stretch begins at the first entry that differs. It goes on past the last one until both
-// versions have the same ten on the court, since from there on they credit the same people.
+// versions have the same ten on the court and the same clock, since from there on they credit the
+// same totals.
 fn affected_stretch(was: [Entry], now: [Entry]) -> Stretch {
   claim result.start + result.kept <= min(was.size, now.size)
   claim was[..result.start] == now[..result.start]

@@ -1,10 +1,17 @@
-// Who is playing, and which events that allows.
-import ./events { Event, Five, Name, Side }
+// Who is playing, what the clock reads, and which events that allows.
+import ./events { Event, Five, Name, Side, TeamEvent, Time }
+import ./game_clock { GameClock, Period }
 
 // A side has none until its first lineup has been recorded.
-pub data Court { home: Five? = none, away: Five? = none }
+pub data Court { home: Five? = none, away: Five? = none, clock: GameClock = :not_started }
 
-pub type Fault = no_lineup(Side) | off_court(Side, Name) | already_on_court(Side, Name)
+pub type Fault =
+  | no_lineup(Side)
+  | off_court(Side, Name)
+  | already_on_court(Side, Name)
+  | outside_period
+  | period_still_open(Period)
+  | plays_before_period
 
 pub fn Court.five(self, side: Side) -> read Five? {
   match side {
@@ -19,6 +26,23 @@ pub fn Court.has(self, side: Side, name: Name) -> Bool {
 
 // Whether the event can come next.
 pub spec fn allows(court: Court, event: Event) -> Bool {
+  match event {
+    // Once there has been a play outside a period, the game can't have any.
+    :period(_) => court.clock is :not_started | :ended(_)
+    :end => can_run_down(court, to: 0)
+    :team(what) => has_the_players(court, what)
+      and if what is :play(_, _, _) { court.clock is not :ended(_) }
+  }
+}
+
+// The clock only runs with both lineups known, so that every second is played by ten people.
+pub spec fn can_run_down(court: Court, to: Time) -> Bool {
+  court.clock is :open(_, left)
+    and to <= left
+    and if to < left { court.home is not none and court.away is not none }
+}
+
+pub spec fn has_the_players(court: Court, event: TeamEvent) -> Bool {
   match event {
     :lineup(_, _) => true
     :substitution(side, entering, leaving) =>
@@ -35,6 +59,32 @@ pub fn Court.fault(self, event: Event) -> Fault? {
   claim (result is none) == allows(self, event)
 
   match event {
+    :period(_) => match @clock {
+      :not_started | :ended(_) => none
+      :untimed => :plays_before_period
+      :open(period, _) => :period_still_open(period)
+    }
+    :end => @clock_fault(to: 0)
+    :team(what) => {
+      if what is :play(_, _, _) and @clock is :ended(_) { return :outside_period }
+      @player_fault(what)
+    }
+  }
+}
+
+fn Court.clock_fault(self, to: Time) -> Fault? {
+  :open(_, left) = @clock else return :outside_period
+  if to < left { @missing_lineup() } else { none }
+}
+
+fn Court.missing_lineup(self) -> Fault? {
+  if @home is none { return :no_lineup(:home) }
+  if @away is none { return :no_lineup(:away) }
+  none
+}
+
+fn Court.player_fault(self, event: TeamEvent) -> Fault? {
+  match event {
     :lineup(_, _) => {}
     :substitution(side, entering, leaving) => {
       if @five(side) is none { return :no_lineup(side) }
@@ -42,8 +92,7 @@ pub fn Court.fault(self, event: Event) -> Fault? {
       if @has(side, entering) { return :already_on_court(side, entering) }
     }
     :play(side, player, action) => {
-      if @home is none { return :no_lineup(:home) }
-      if @away is none { return :no_lineup(:away) }
+      if @missing_lineup() is some(fault) { return fault }
       if not @has(side, player) { return :off_court(side, player) }
       if action is :made(_, some(passer)) and not @has(side, passer) {
         return :off_court(side, passer)
@@ -54,34 +103,36 @@ pub fn Court.fault(self, event: Event) -> Fault? {
   none
 }
 
-// Returns the court after the event. One that isn't allowed moves nobody.
+// Returns the court after the event. A substitution of the wrong players moves nobody.
 pub fn Court.after(take self, event: Event) -> Court {
   claim never panics
   claim every team: Side, name: Name {
     result.has(team, name) == match event {
-      :lineup(side, five) if side == team => five.has(name)
-      :substitution(side, entering, leaving) if side == team and allows(old self, event) =>
-        name == entering or (name != leaving and (old self).has(team, name))
+      :team(:lineup(side, five)) if side == team => five.has(name)
+      :team(:substitution(side, entering, leaving))
+        if side == team and has_the_players(old self, :substitution(side, entering, leaving)) =>
+          name == entering or (name != leaving and (old self).has(team, name))
       else => (old self).has(team, name)
     }
   }
 
+  @clock = @clock.after(event)
   match event {
-    :lineup(side, five) => @with_five(side, five)
-    :substitution(side, entering, leaving) => {
+    :team(:lineup(side, five)) => @with_five(side, five)
+    :team(:substitution(side, entering, leaving)) => {
       five = @five(side) else return self
       if not five.has(leaving) or five.has(entering) { return self }
       next = substituted(five, entering, leaving)
       @with_five(side, next)
     }
-    :play(_, _, _) => self
+    :team(:play(_, _, _)) | :period(_) | :end => self
   }
 }
 
 fn Court.with_five(take self, side: Side, take five: Five) -> Court {
   match side {
-    :home => Court { home: five, away: @away }
-    :away => Court { home: @home, away: five }
+    :home => Court { ..self, home: five }
+    :away => Court { ..self, away: five }
   }
 }
 

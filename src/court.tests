@@ -27,3 +27,31 @@ test "only those on the court can play, assist or leave" {
   expect court.fault(event("home sub b for c")) == :already_on_court(:home, "b")
   expect court.fault(event("home sub b for b")) == :already_on_court(:home, "b")
 }
+
+test "periods are numbered in order, and the same ten carry over" {
+  first = court_of(starters + ["period 10:00"])
+  expect first.clock == :open(1, 600)
+  expect first.after(event("end")).clock == :ended(1)
+  expect first.after(event("end")).after(event("period 5:00"))
+    == Court { ..court_of(starters), clock: :open(2, 300) }
+}
+
+test "a period starts only if none is open, and ends only if one is" {
+  expect court_of(["period 10:00"]).fault(event("period 10:00")) == :period_still_open(1)
+  expect court_of(starters).fault(event("end")) == :outside_period
+  expect court_of(starters + ["period 10:00", "end"]).fault(event("end")) == :outside_period
+}
+
+test "a period can start without lineups, but can't be run down" {
+  expect court_of([]).fault(event("period 10:00")) is none
+  expect court_of(["period 10:00"]).fault(event("end")) == :no_lineup(:home)
+  expect court_of(["period 10:00", starters[0]]).fault(event("end")) == :no_lineup(:away)
+}
+
+test "in a game with periods, only lineups and substitutions come outside them" {
+  interval = court_of(starters + ["period 10:00", "end"])
+  expect interval.fault(event("home foul a")) == :outside_period
+  expect interval.fault(event(each("home sub f for a", "away lineup a b c d e"))) is none
+  expect court_of(starters + ["home sub f for a"]).fault(event("period 10:00")) is none
+  expect court_of(starters + ["home foul a"]).fault(event("period 10:00")) == :plays_before_period
+}

@@ -1,4 +1,5 @@
 // What a scorekeeper records.
+import bytes { Bytes }
 
 pub table Side | opponent: Side {
   home         | :away
@@ -33,12 +34,29 @@ pub type Action =
   | turnover
   | foul
 
-pub type Event =
+pub type TeamEvent =
   | lineup(side: Side, five: Five)
   | substitution(side: Side, entering: Name, leaving: Name)
   | play(side: Side, player: Name, action: Action)
+
+// A reading of the clock, in seconds. It goes up to 99:59.
+pub type Time = Int where 0 <= it < 100 * 60
+
+pub type PeriodLength = Time where it >= 1
+
+pub type Event = team(TeamEvent) | period(length: PeriodLength) | end
 
 // An event keeps its id for good, wherever it stands in the game, and no id is used twice.
 pub type Id = Int where it >= 1
 
 pub data Entry { id: Id, event: Event }
+
+pub Entry is Bytes {
+  version = 2
+  fn upgrade(take old: EntryV1) -> Entry { Entry { id: old.id, event: :team(old.event) } }
+}
+
+// An entry as it was saved before games had a clock.
+data EntryV1 { id: Id, event: TeamEvent }
+
+pub EntryV1 is Bytes

@@ -160,7 +160,9 @@ test "a batch corrects a substitution together with the plays that depend on it"
 }
 
 // The store's own Head is private, and this has the same bytes.
-data ForgedHead is Bytes { mark: log.Mark, next_id: Int, box: BoxScore }
+data ForgedHead { mark: log.Mark, next_id: Int, box: BoxScore }
+
+ForgedHead is Bytes { is_saved = true }
 
 fn saved_head() -> ForgedHead {
   saved = read_file_bytes("game/head") else panic("there's no head")
@@ -212,7 +214,8 @@ test "each kind of failure has its message and exit code" with scenarios {
     expect run_command("game add home sub a for b")
       == failure(1, "refused: a would already be on the court at event 3 (home sub a for b)")
     expect run_command("game new") == failure(1, "refused: that folder already holds a game")
-    expect run_command("game add foul a") == failure(2, "an event begins with home or away")
+    expect run_command("game add foul a")
+      == failure(2, "an event begins with home or away, unless it's period TIME or end")
     expect run_command("gaem events") == failure(2, "there's no game there; start one with new")
     expect run_command("gaem delete 1") == failure(2, "there's no game there; start one with new")
     expect run_command("game add").exit_code == 2
@@ -250,14 +253,13 @@ fn answer_of(edit expected: Model, batch: [Text]) -> CommandResult {
   CommandResult { stdout }
 }
 
-test "every answer matches a plain model, after every change" (seed: u32) with scenarios {
-  set_time_limit(120s)
+fn compare_with_model(seed: u32, with_clock: Bool) {
   scenarios.run(main, autostart: false, () => {
     _ = ok("new")
     var rng = random.new(seed), expected = Model {}
     for _ in 0..48 {
       var batch = List<Text>()
-      for _ in 0..=rng.below(4) / 2 { batch.push(expected.random_request(edit rng)) }
+      for _ in 0..=rng.below(4) / 2 { batch.push(expected.random_request(edit rng, with_clock)) }
 
       // Now and then, amend an event to itself often enough to fill the log. It's compacted by this
       // batch or by the next correction.
@@ -276,6 +278,16 @@ test "every answer matches a plain model, after every change" (seed: u32) with s
       expect_same_as(expected)
     }
   })
+}
+
+test "every answer matches a plain model, after every change" (seed: u32) with scenarios {
+  set_time_limit(120s)
+  compare_with_model(seed, with_clock: false)
+}
+
+test "so does every answer in a game with a clock" (seed: u32) with scenarios {
+  set_time_limit(120s)
+  compare_with_model(seed, with_clock: true)
 }
 
 // The release before the game clock saved these. One has just the starters. The other goes on with
@@ -310,6 +322,27 @@ test "a game that was saved before there was a clock opens, and can be changed" 
     expect_same_as(expected)
     for request in ["add home foul b", "amend 2 away lineup u v w x y"] {
       expect run_command("game {request}") == answer_of(edit expected, [request])
+      expect_same_as(expected)
+    }
+  })
+}
+
+test "an old game can be given a period, but only before its first play" with scenarios {
+  scenarios.run(main, autostart: false, () => {
+    has_plays = each(false, true)
+    var expected = restore_old_game(has_plays)
+    if has_plays {
+      expect run_command("game add period 10:00") == failure(
+        1,
+        "refused: there would be plays before the first period at event 7 (period 10:00)",
+      )
+    }
+
+    for request in [
+      if has_plays { "insert 3 period 10:00" } else { "add period 10:00" },
+      "add end",
+    ] {
+      expect ok(request) == expected.apply([request])
       expect_same_as(expected)
     }
   })

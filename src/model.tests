@@ -10,6 +10,9 @@ pub data Replay {
   on_court: Map<Text, List<Text>> = Map.of_pairs([("home", []), ("away", [])]),
   rows: Set<Text> = Set(),
   counts: Map<(Text, Text), Int> = Map(),
+  periods: Int = 0,
+  left: Int? = none,  // It's none outside a period.
+  has_plays: Bool = false,
 }
 
 pub data Refusal { reason: Text }
@@ -54,8 +57,18 @@ pub fn Model.listing(self) -> Text { @lines.map(line => "{line.id} {line.text}\n
 
 // A lineup's names are listed in order, however they were typed.
 fn as_listed(words: [Str]) -> Text {
-  if words[1] == "lineup" { (words[..2] + words[2..].sorted()).join(" ") } else { words.join(" ") }
+  match words {
+    [_, "lineup", ..] => (words[..2] + words[2..].sorted()).join(" ")
+    else => words.join(" ")
+  }
 }
+
+fn seconds_in(time: Str) -> Int {
+  [minutes, seconds] = time.split(':').filter_map(part => part.to_int()) else panic("not a time")
+  60 * minutes + seconds
+}
+
+fn as_time(seconds: Int) -> Text { "{seconds / 60}:{seconds % 60 / 10}{seconds % 10}" }
 
 fn Line.refusal(self, reason: Str) -> Refusal {
   Refusal { reason: "{reason} at event {@id} ({@text})" }
@@ -66,6 +79,26 @@ pub fn replay(lines: [Line]) -> Replay {
   var game = Replay {}
   for line in lines {
     words = line.text.words().map(word => "{word}")
+    if words[0] == "period" {
+      if game.left is not none {
+        fail line.refusal("period {game.periods} would still be open")
+      }
+
+      if game.periods == 0 and game.has_plays {
+        fail line.refusal("there would be plays before the first period")
+      }
+
+      game.periods += 1
+      game.left = seconds_in(words[1])
+      continue
+    }
+
+    if words[0] == "end" {
+      game.run_clock(line, to: 0)
+      game.left = none
+      continue
+    }
+
     (side, verb, name) = (words[0], words[1], words[2])
     other = if side == "home" { "away" } else { "home" }
     five = copy game.on_court[side]
@@ -77,10 +110,9 @@ pub fn replay(lines: [Line]) -> Replay {
       if five.has(name) { fail line.refusal("{name} would already be on the court") }
       game.on_court[side] = (five.filter(each => each != words[4]) + [name]).sorted()
     } else {
-      for team, names in game.on_court {
-        if names.is_empty() { fail line.refusal("{team} would have no lineup") }
-      }
-
+      if game.periods > 0 and game.left is none { fail line.refusal("no period would be open") }
+      game.has_plays = true
+      game.need_lineups(line)
       if not five.has(name) { fail line.refusal("{name} would be off the court") }
       game.count(side, [name], if words.size > 3 { "{verb} {words[3]}" } else { verb }, 1)
       if words.size == 6 {
@@ -97,6 +129,19 @@ pub fn replay(lines: [Line]) -> Replay {
   }
 
   game
+}
+
+fn Replay.need_lineups(self, line: Line) {
+  for team, names in @on_court {
+    if names.is_empty() { fail line.refusal("{team} would have no lineup") }
+  }
+}
+
+fn Replay.run_clock(edit self, line: Line, to: Int) {
+  from = @left else fail line.refusal("no period would be open")
+  if to == from { return }
+  @need_lineups(line)
+  @left = to
 }
 
 // Adds to a column for each of these players, and once for their lineup.
@@ -129,8 +174,9 @@ pub fn Replay.printed(self, name_count: Int) -> List<Text> {
 fn Replay.get(self, row: Str, column: Str) -> Int { @counts.get(("{row}", "{column}")) else 0 }
 
 // Makes up a request. Its event suits the end of the game, so it may not suit an earlier place.
-pub fn Model.random_request(self, edit rng: random.Rng) -> Text {
-  event = @random_event(edit rng)
+pub fn Model.random_request(self, edit rng: random.Rng, with_clock: Bool) -> Text {
+  game = replay(@lines) catch _ { panic("the model holds an illegal game") }
+  event = if with_clock { game.random_clock_event(edit rng) } else { game.random_event(edit rng) }
   id = 1 + rng.below(@next_id)
   match rng.below(7) {
     0..=2 => "add {event}"
@@ -140,15 +186,26 @@ pub fn Model.random_request(self, edit rng: random.Rng) -> Text {
   }
 }
 
-fn Model.random_event(self, edit rng: random.Rng) -> Text {
+fn Replay.random_clock_event(self, edit rng: random.Rng) -> Text {
+  period = "period {as_time([1, 90, 600, 5999][rng.below(4)])}"
+  is_open = @left is not none
+  match rng.below(16) {
+    0 => period
+    1 => "end"
+    2 | 3 if is_open => "end"
+    2..=9 if not is_open => period
+    else => @random_event(edit rng)
+  }
+}
+
+fn Replay.random_event(self, edit rng: random.Rng) -> Text {
   side = ["home", "away"][rng.below(2)]
-  game = replay(@lines) catch _ { panic("the model holds an illegal game") }
 
   // Both sides use the same names. Those on the court usually come first.
   var names: List<Text> = ["a", "b", "c", "d", "e", "f", "g"]
   rng.shuffle(edit names)
-  if rng.below(8) > 0 { names.sort_by(name => not game.on_court[side].has(name)) }
-  if game.on_court[side].is_empty() { return "{side} lineup {names[..5].join(" ")}" }
+  if rng.below(8) > 0 { names.sort_by(name => not @on_court[side].has(name)) }
+  if @on_court[side].is_empty() { return "{side} lineup {names[..5].join(" ")}" }
   match rng.below(12) {
     0 => "{side} lineup {names[1..6].join(" ")}"
     1..=3 => "{side} sub {names[6]} for {names[0]}"

@@ -1,9 +1,11 @@
 // How events and requests are written, on the command line, in a batch and in listings.
 import ./changes { Request }
-import ./events { Action, Event, Id, Name, Shot, Side }
+import ./events { Action, Event, Id, Name, PeriodLength, Shot, Side, TeamEvent, Time }
 
 pub table Mistake | message: Str {
-  side            | "an event begins with home or away"
+  side            | "an event begins with home or away, unless it's period TIME or end"
+  time            | "a time is minutes and seconds, from 0:00 to 99:59"
+  period          | "expected: period TIME, of at least 0:01"
   name            | "a name can't be empty, or hold spaces or control characters"
   lineup          | "expected: lineup, and five different names"
   substitution    | "expected: sub ENTERING for LEAVING"
@@ -55,6 +57,24 @@ fn parse_id(word: Str) -> Id {
 }
 
 pub fn parse_event(words: [Str]) -> Event {
+  match words {
+    ["period", length] => :period(PeriodLength.of(parse_time(length)) else fail Mistake.period)
+    ["period", ..] => fail Mistake.period
+    ["end"] => :end
+    else => :team(parse_team_event(words))
+  }
+}
+
+fn parse_time(word: Str) -> Time {
+  (before, some(after)) = word.cut(':') else fail Mistake.time
+  if before.size > 2 or after.size != 2 { fail Mistake.time }
+  minutes = before.parse_digits(10) else fail Mistake.time
+  seconds = after.parse_digits(10) else fail Mistake.time
+  if seconds >= 60 { fail Mistake.time }
+  minutes * 60 + seconds
+}
+
+fn parse_team_event(words: [Str]) -> TeamEvent {
   first = words.first() else fail Mistake.side
   side = Side.from_name(first) else fail Mistake.side
   match words[1..] {
@@ -97,6 +117,16 @@ fn parse_simple_action(verb: Str) -> Action {
 
 // Writes an event as `parse_event` reads it.
 pub fn event_text(event: Event) -> Text {
+  match event {
+    :team(what) => team_event_text(what)
+    :period(length) => "period {time_text(length)}"
+    :end => "end"
+  }
+}
+
+pub fn time_text(seconds: Int) -> Text { "{seconds / 60}:{(seconds % 60).zero_pad(2)}" }
+
+fn team_event_text(event: TeamEvent) -> Text {
   match event {
     :lineup(side, five) => "{side.name} lineup {five.join(" ")}"
     :substitution(side, entering, leaving) => "{side.name} sub {entering} for {leaving}"

@@ -12,13 +12,17 @@ test "each kind of event is listed as it was typed" {
     "home block Ann",
     "home turnover Ann",
     "home foul Ann",
+    "period 0:01",
+    "period 99:59",
+    "end",
   )
   expect event_text(parsed(line)) == line
 }
 
 test "the entering player comes first, and so does the shooter" {
-  expect parsed("away sub Fay for Ann") == :substitution(:away, entering: "Fay", leaving: "Ann")
-  expect parsed("home made Ann 3 assist Bea") == :play(:home, "Ann", :made(:three, "Bea"))
+  expect parsed("away sub Fay for Ann")
+    == :team(:substitution(:away, entering: "Fay", leaving: "Ann"))
+  expect parsed("home made Ann 3 assist Bea") == :team(:play(:home, "Ann", :made(:three, "Bea")))
 }
 
 test "the same five in any order are one lineup" {
@@ -41,6 +45,20 @@ test "mistakes are named" {
   expect parsed("home missed Ann 2 assist Bea") fails Mistake.shot
   expect parsed("home made Ann 2 assist Ann") fails Mistake.assist
   expect parsed("home made Ann 1 assist Bea") fails Mistake.assist
+}
+
+test "a time has one or two digits of minutes, and two of seconds" {
+  expect parse_time("6:42") == 402 and parse_time("06:42") == 402
+  for seconds in 0..6000 { expect parse_time(time_text(seconds)) == seconds }
+  for word in "6 6: :42 6:4 6:420 6:60 100:00 006:42 +6:42 -0:42 6:+4 6:-1 1:2:3 6.42 ٦:42".words() {
+    expect parse_time(word) fails Mistake.time
+  }
+}
+
+test "a period has a length and no side, and an end has neither" {
+  expect parsed(each("period", "period 0:00", "period 10:00 home")) fails Mistake.period
+  expect parsed("period 10") fails Mistake.time
+  expect parsed(each("end 0:00", "end home", "home end", "home period 10:00")) fails Mistake
 }
 
 test "a batch has a request on each line" {

@@ -30,6 +30,9 @@ pub fn why_illegal(illegal: Illegal) -> Text {
     :no_lineup(side) => "{side.name} would have no lineup"
     :off_court(_, name) => "{name} would be off the court"
     :already_on_court(_, name) => "{name} would already be on the court"
+    :outside_period => "no period would be open"
+    :period_still_open(period) => "period {period} would still be open"
+    :plays_before_period => "there would be plays before the first period"
   }
 
   "{reason} at event {illegal.entry.id} ({event_text(illegal.entry.event)})"
@@ -39,6 +42,7 @@ pub fn finding_text(finding: Finding) -> Text {
   match finding {
     :illegal(illegal) => why_illegal(illegal)
     :wrong_court => "the saved court isn't the one that the events leave"
+    :wrong_clock => "the saved clock isn't the one that the events leave"
     :wrong_total(subject, stat, saved, recomputed) =>
       "{side_of(subject).name} {names_of(subject)}: {stat.name} is {saved}, not {recomputed}"
   }

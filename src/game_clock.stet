@@ -1,0 +1,29 @@
+// Which period it is, and how much of it is left.
+import ./events { Event, Time }
+
+// Periods are numbered by their place in the game.
+pub type Period = Int where it >= 1
+
+pub type GameClock =
+  | not_started  // no period and no play yet
+  | untimed      // plays, but no period
+  | open(period: Period, left: Time)
+  | ended(period: Period)
+
+// How many periods have begun.
+pub fn GameClock.periods(self) -> Int {
+  match self {
+    :not_started | :untimed => 0
+    :open(period, _) | :ended(period) => period
+  }
+}
+
+// Returns the clock after the event.
+pub fn GameClock.after(self, event: Event) -> GameClock {
+  match (event, self) {
+    (:period(length), _) => :open(@periods() + 1, length)
+    (:end, :open(period, _)) => :ended(period)
+    (:team(:play(_, _, _)), :not_started) => :untimed
+    else => self
+  }
+}
