@@ -9,6 +9,7 @@ pub type Fault =
   | no_lineup(Side)
   | off_court(Side, Name)
   | already_on_court(Side, Name)
+  | clock_goes_up(from: Time)
   | outside_period
   | period_still_open(Period)
   | plays_before_period
@@ -30,7 +31,8 @@ pub spec fn allows(court: Court, event: Event) -> Bool {
     // Once there has been a play outside a period, the game can't have any.
     :period(_) => court.clock is :not_started | :ended(_)
     :end => can_run_down(court, to: 0)
-    :team(what) => has_the_players(court, what)
+    :team(time, what) => has_the_players(court, what)
+      and (if time is some(reading) { can_run_down(court, to: reading) })
       and if what is :play(_, _, _) { court.clock is not :ended(_) }
   }
 }
@@ -65,7 +67,8 @@ pub fn Court.fault(self, event: Event) -> Fault? {
       :open(period, _) => :period_still_open(period)
     }
     :end => @clock_fault(to: 0)
-    :team(what) => {
+    :team(time, what) => {
+      if time is some(reading) and @clock_fault(to: reading) is some(fault) { return fault }
       if what is :play(_, _, _) and @clock is :ended(_) { return :outside_period }
       @player_fault(what)
     }
@@ -74,6 +77,7 @@ pub fn Court.fault(self, event: Event) -> Fault? {
 
 fn Court.clock_fault(self, to: Time) -> Fault? {
   :open(_, left) = @clock else return :outside_period
+  if to > left { return :clock_goes_up(from: left) }
   if to < left { @missing_lineup() } else { none }
 }
 
@@ -108,8 +112,8 @@ pub fn Court.after(take self, event: Event) -> Court {
   claim never panics
   claim every team: Side, name: Name {
     result.has(team, name) == match event {
-      :team(:lineup(side, five)) if side == team => five.has(name)
-      :team(:substitution(side, entering, leaving))
+      :team(_, :lineup(side, five)) if side == team => five.has(name)
+      :team(_, :substitution(side, entering, leaving))
         if side == team and has_the_players(old self, :substitution(side, entering, leaving)) =>
           name == entering or (name != leaving and (old self).has(team, name))
       else => (old self).has(team, name)
@@ -118,14 +122,14 @@ pub fn Court.after(take self, event: Event) -> Court {
 
   @clock = @clock.after(event)
   match event {
-    :team(:lineup(side, five)) => @with_five(side, five)
-    :team(:substitution(side, entering, leaving)) => {
+    :team(_, :lineup(side, five)) => @with_five(side, five)
+    :team(_, :substitution(side, entering, leaving)) => {
       five = @five(side) else return self
       if not five.has(leaving) or five.has(entering) { return self }
       next = substituted(five, entering, leaving)
       @with_five(side, next)
     }
-    :team(:play(_, _, _)) | :period(_) | :end => self
+    :team(_, :play(_, _, _)) | :period(_) | :end => self
   }
 }
 

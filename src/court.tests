@@ -55,3 +55,16 @@ test "in a game with periods, only lineups and substitutions come outside them" 
   expect court_of(starters + ["home sub f for a"]).fault(event("period 10:00")) is none
   expect court_of(starters + ["home foul a"]).fault(event("period 10:00")) == :plays_before_period
 }
+
+test "the clock goes down or stays, and an event with no time leaves it alone" {
+  court = court_of(starters + ["period 10:00", "6:42 home foul a", "away foul v"])
+  expect court.clock == :open(1, 402)
+  expect court.fault(event(each("6:42 home foul a", "0:00 home foul a"))) is none
+  expect court.fault(event("6:43 home foul a")) == :clock_goes_up(from: 402)
+}
+
+test "a side's first lineup can have a time, but can't run the clock" {
+  court = court_of([starters[0], "period 10:00"])
+  expect court.fault(event("10:00 {starters[1]}")) is none
+  expect court.fault(event("9:59 {starters[1]}")) == :no_lineup(:away)
+}

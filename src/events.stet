@@ -44,7 +44,8 @@ pub type Time = Int where 0 <= it < 100 * 60
 
 pub type PeriodLength = Time where it >= 1
 
-pub type Event = team(TeamEvent) | period(length: PeriodLength) | end
+// A team's event that has no time happens at the latest reading before it.
+pub type Event = team(time: Time?, what: TeamEvent) | period(length: PeriodLength) | end
 
 // An event keeps its id for good, wherever it stands in the game, and no id is used twice.
 pub type Id = Int where it >= 1
@@ -53,7 +54,7 @@ pub data Entry { id: Id, event: Event }
 
 pub Entry is Bytes {
   version = 2
-  fn upgrade(take old: EntryV1) -> Entry { Entry { id: old.id, event: :team(old.event) } }
+  fn upgrade(take old: EntryV1) -> Entry { Entry { id: old.id, event: :team(none, old.event) } }
 }
 
 // An entry as it was saved before games had a clock.

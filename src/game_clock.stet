@@ -23,7 +23,8 @@ pub fn GameClock.after(self, event: Event) -> GameClock {
   match (event, self) {
     (:period(length), _) => :open(@periods() + 1, length)
     (:end, :open(period, _)) => :ended(period)
-    (:team(:play(_, _, _)), :not_started) => :untimed
+    (:team(some(time), _), :open(period, _)) => :open(period, time)
+    (:team(_, :play(_, _, _)), :not_started) => :untimed
     else => self
   }
 }

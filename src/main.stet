@@ -45,12 +45,13 @@ claim never uses log.remove_log except [log.append, log.remove_older]
 claim never uses log.remove_older except [store.commit]
 
 // Records a basketball game in the folder GAME, and keeps its players' and lineups' totals.
-// An EVENT is period TIME, or end, or else home or away and then one of these:
+// An EVENT is period TIME, or end, or else [TIME] home|away and then one of these:
 //   lineup NAME NAME NAME NAME NAME
 //   sub ENTERING for LEAVING
 //   made NAME 1|2|3 [assist NAME]
 //   missed NAME 1|2|3
 //   rebound|steal|block|turnover|foul NAME
+// A TIME is what's left on the clock, such as 6:42.
 data Options { game: cli.File, command: Command }
 
 Options is cli.Cli { game as "GAME", command as "COMMAND" }

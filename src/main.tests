@@ -62,6 +62,7 @@ test "an event is one argument, or has one argument for each of its words" {
     "home made a 2 assist b",
     "home missed a 3",
     "home foul a",
+    "6:42 home foul a",
   )
   words = line.words().map(word => "{word}")
   expect event_of(words) == samples.event(line)
@@ -159,6 +160,32 @@ test "a batch corrects a substitution together with the plays that depend on it"
   })
 }
 
+test "a change that breaks a rule of the clock is refused, naming the first event at fault"
+    with scenarios {
+  with_game(["period 10:00", "6:30 home foul a", "away foul v", "4:00 away foul w", "end"], () => {
+    for (request, reason) in [
+      ("amend 5 3:59 away foul v", "the clock would go up from 3:59 at event 6 (4:00 away foul w)"),
+      ("amend 3 period 6:00", "the clock would go up from 6:00 at event 4 (6:30 home foul a)"),
+      (
+        "amend 2 9:00 home sub f for b",
+        "no period would be open at event 2 (9:00 home sub f for b)",
+      ),
+      ("delete 3", "no period would be open at event 4 (6:30 home foul a)"),
+      ("delete 2", "away would have no lineup at event 4 (6:30 home foul a)"),
+      ("insert 5 period 5:00", "period 1 would still be open at event 8 (period 5:00)"),
+      ("insert 5 end", "no period would be open at event 5 (away foul v)"),
+      ("add end", "no period would be open at event 8 (end)"),
+      ("add 0:00 home sub f for a", "no period would be open at event 8 (0:00 home sub f for a)"),
+      (
+        "insert 3 home foul a",
+        "there would be plays before the first period at event 3 (period 10:00)",
+      ),
+    ] {
+      expect run_command("game {request}") == failure(1, "refused: {reason}")
+    }
+  })
+}
+
 // The store's own Head is private, and this has the same bytes.
 data ForgedHead { mark: log.Mark, next_id: Int, box: BoxScore }
 
@@ -215,7 +242,7 @@ test "each kind of failure has its message and exit code" with scenarios {
       == failure(1, "refused: a would already be on the court at event 3 (home sub a for b)")
     expect run_command("game new") == failure(1, "refused: that folder already holds a game")
     expect run_command("game add foul a")
-      == failure(2, "an event begins with home or away, unless it's period TIME or end")
+      == failure(2, "an event begins with home or away, after any time, or is period TIME or end")
     expect run_command("gaem events") == failure(2, "there's no game there; start one with new")
     expect run_command("gaem delete 1") == failure(2, "there's no game there; start one with new")
     expect run_command("game add").exit_code == 2

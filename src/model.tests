@@ -55,9 +55,11 @@ pub fn Model.apply(edit self, batch: [Text]) -> Text {
 // What `events` prints.
 pub fn Model.listing(self) -> Text { @lines.map(line => "{line.id} {line.text}\n").join("") }
 
-// A lineup's names are listed in order, however they were typed.
+// A lineup's names are listed in order, and a time with no extra zero, however they were typed.
 fn as_listed(words: [Str]) -> Text {
   match words {
+    ["period", length] => "period {as_time(seconds_in(length))}"
+    [time, ..] if time.has(':') => "{as_time(seconds_in(time))} {as_listed(words[1..])}"
     [_, "lineup", ..] => (words[..2] + words[2..].sorted()).join(" ")
     else => words.join(" ")
   }
@@ -78,7 +80,7 @@ fn Line.refusal(self, reason: Str) -> Refusal {
 pub fn replay(lines: [Line]) -> Replay {
   var game = Replay {}
   for line in lines {
-    words = line.text.words().map(word => "{word}")
+    var words = line.text.words().map(word => "{word}")
     if words[0] == "period" {
       if game.left is not none {
         fail line.refusal("period {game.periods} would still be open")
@@ -99,6 +101,7 @@ pub fn replay(lines: [Line]) -> Replay {
       continue
     }
 
+    if words[0].has(':') { game.run_clock(line, to: seconds_in(words.remove(0))) }
     (side, verb, name) = (words[0], words[1], words[2])
     other = if side == "home" { "away" } else { "home" }
     five = copy game.on_court[side]
@@ -139,6 +142,10 @@ fn Replay.need_lineups(self, line: Line) {
 
 fn Replay.run_clock(edit self, line: Line, to: Int) {
   from = @left else fail line.refusal("no period would be open")
+  if to > from {
+    fail line.refusal("the clock would go up from {as_time(from)}")
+  }
+
   if to == from { return }
   @need_lineups(line)
   @left = to
@@ -194,8 +201,16 @@ fn Replay.random_clock_event(self, edit rng: random.Rng) -> Text {
     1 => "end"
     2 | 3 if is_open => "end"
     2..=9 if not is_open => period
+    4..=10 => "{@random_time(edit rng)} {@random_event(edit rng)}"
     else => @random_event(edit rng)
   }
+}
+
+// It's usually close to the latest reading, and may be the same or just above it.
+fn Replay.random_time(self, edit rng: random.Rng) -> Text {
+  left = @left else 60
+  seconds = (left - [-1, 0, 0, 1, 7, 7, 61, left][rng.below(8)]).clamp(0, 5999)
+  as_time(seconds).pad_start(4 + rng.below(2), '0')
 }
 
 fn Replay.random_event(self, edit rng: random.Rng) -> Text {

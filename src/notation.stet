@@ -3,7 +3,7 @@ import ./changes { Request }
 import ./events { Action, Event, Id, Name, PeriodLength, Shot, Side, TeamEvent, Time }
 
 pub table Mistake | message: Str {
-  side            | "an event begins with home or away, unless it's period TIME or end"
+  side            | "an event begins with home or away, after any time, or is period TIME or end"
   time            | "a time is minutes and seconds, from 0:00 to 99:59"
   period          | "expected: period TIME, of at least 0:01"
   name            | "a name can't be empty, or hold spaces or control characters"
@@ -61,7 +61,8 @@ pub fn parse_event(words: [Str]) -> Event {
     ["period", length] => :period(PeriodLength.of(parse_time(length)) else fail Mistake.period)
     ["period", ..] => fail Mistake.period
     ["end"] => :end
-    else => :team(parse_team_event(words))
+    [first, ..] if first.has(':') => :team(parse_time(first), parse_team_event(words[1..]))
+    else => :team(none, parse_team_event(words))
   }
 }
 
@@ -118,7 +119,8 @@ fn parse_simple_action(verb: Str) -> Action {
 // Writes an event as `parse_event` reads it.
 pub fn event_text(event: Event) -> Text {
   match event {
-    :team(what) => team_event_text(what)
+    :team(some(time), what) => "{time_text(time)} {team_event_text(what)}"
+    :team(none, what) => team_event_text(what)
     :period(length) => "period {time_text(length)}"
     :end => "end"
   }

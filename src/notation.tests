@@ -12,6 +12,9 @@ test "each kind of event is listed as it was typed" {
     "home block Ann",
     "home turnover Ann",
     "home foul Ann",
+    "6:42 home sub Fay for Ann",
+    "0:00 away made 6:42 2",
+    "10:00 home lineup Ann Bea Cy Di Eve",
     "period 0:01",
     "period 99:59",
     "end",
@@ -21,8 +24,9 @@ test "each kind of event is listed as it was typed" {
 
 test "the entering player comes first, and so does the shooter" {
   expect parsed("away sub Fay for Ann")
-    == :team(:substitution(:away, entering: "Fay", leaving: "Ann"))
-  expect parsed("home made Ann 3 assist Bea") == :team(:play(:home, "Ann", :made(:three, "Bea")))
+    == :team(none, :substitution(:away, entering: "Fay", leaving: "Ann"))
+  expect parsed("home made Ann 3 assist Bea")
+    == :team(none, :play(:home, "Ann", :made(:three, "Bea")))
 }
 
 test "the same five in any order are one lineup" {
@@ -59,6 +63,15 @@ test "a period has a length and no side, and an end has neither" {
   expect parsed(each("period", "period 0:00", "period 10:00 home")) fails Mistake.period
   expect parsed("period 10") fails Mistake.time
   expect parsed(each("end 0:00", "end home", "home end", "home period 10:00")) fails Mistake
+}
+
+test "only a team's event can begin with a time" {
+  expect event_text(parsed("06:42 home foul Ann")) == "6:42 home foul Ann"
+  expect parsed(
+    each("6:42", "0:00 end", "6:42 period 10:00", "6:42 6:42 home foul Ann")
+  ) fails Mistake.side
+  expect parsed("6:60 home foul Ann") fails Mistake.time
+  expect parsed(each("home 6:42 foul Ann", "home foul Ann 6:42")) fails Mistake.play
 }
 
 test "a batch has a request on each line" {

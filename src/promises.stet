@@ -9,9 +9,9 @@ import ./stats { Stat, Subject, credit }
 spec fn is_on_court(game: [Entry], team: Side, name: Name) -> Bool {
   last = game.last() else return false
   match last.event {
-    :team(:lineup(side, five)) if side == team => five.has(name)
-    :team(:substitution(side, entering, _)) if side == team and entering == name => true
-    :team(:substitution(side, _, leaving)) if side == team and leaving == name => false
+    :team(_, :lineup(side, five)) if side == team => five.has(name)
+    :team(_, :substitution(side, entering, _)) if side == team and entering == name => true
+    :team(_, :substitution(side, _, leaving)) if side == team and leaving == name => false
     else => is_on_court(game[..game.size - 1], team, name)
   }
 }
@@ -65,7 +65,7 @@ pub proof fn only_the_five_on_court_are_credited(
 pub proof fn a_basket_counts_for_the_five_on_court(game: [Entry], at: Int, team: Side, five: Five) {
   require is_legal(Court {}, game), 0 <= at < game.size
   require every name in five { is_on_court(game[..at], team, name) }
-  claim if game[at].event is :team(:play(side, _, :made(shot, _))) {
+  claim if game[at].event is :team(_, :play(side, _, :made(shot, _))) {
     stat = if side == team { Stat.scored } else { Stat.allowed }
     recount(Court {}, game[..at + 1], :lineup(team, five), stat)
       == recount(Court {}, game[..at], :lineup(team, five), stat) + shot.points
@@ -92,7 +92,7 @@ pub proof fn no_total_is_negative(box: BoxScore, game: [Entry], subject: Subject
 
 // Whatever one lineup scores, the lineup that it's facing allows.
 pub proof fn every_point_is_allowed(on: Court, event: Event, side: Side) {
-  require court.allows(on, event), event is :team(:play(_, _, _))
+  require court.allows(on, event), event is :team(_, :play(_, _, _))
   claim on.five(side) is some(ours)
     and on.five(side.opponent) is some(theirs)
     and credit(on, event, :lineup(side, ours), :scored)

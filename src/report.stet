@@ -4,7 +4,7 @@ import ./audit { Finding }
 import ./box_score { Illegal }
 import ./changes { Change }
 import ./events { Entry, Side }
-import ./notation { event_text }
+import ./notation { event_text, time_text }
 import ./stats { Subject }
 import ./views { Views }
 
@@ -30,6 +30,7 @@ pub fn why_illegal(illegal: Illegal) -> Text {
     :no_lineup(side) => "{side.name} would have no lineup"
     :off_court(_, name) => "{name} would be off the court"
     :already_on_court(_, name) => "{name} would already be on the court"
+    :clock_goes_up(from) => "the clock would go up from {time_text(from)}"
     :outside_period => "no period would be open"
     :period_still_open(period) => "period {period} would still be open"
     :plays_before_period => "there would be plays before the first period"

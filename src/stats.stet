@@ -26,7 +26,7 @@ pub type Stat =
 
 // How much an event adds to one total, when `court` is playing.
 pub spec fn credit(court: Court, event: Event, subject: Subject, stat: Stat) -> Int {
-  :team(:play(side, player, action)) = event else return 0
+  :team(_, :play(side, player, action)) = event else return 0
   match stat {
     :scored => if is_playing_for(side, court, subject) { worth(action, :points) } else { 0 }
     :allowed => if is_playing_for(side.opponent, court, subject) {

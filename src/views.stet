@@ -32,7 +32,7 @@ pub fn Views.post(edit self, court: Court, event: Event, direction: Direction) {
       == (old self).total(subject, stat) + direction.sign * credit(court, event, subject, stat)
   }
 
-  :team(:play(side, player, action)) = event else return
+  :team(_, :play(side, player, action)) = event else return
   @add_tallies(court, side, player, action, direction.sign)
   :made(shot, assist) = action else return
   if assist is some(passer) {
