@@ -20,3 +20,10 @@ test "a wrong clock is found" {
   expect findings(saved, game_of(["period 12:00"])) == [:wrong_clock]
   expect findings(saved, game_of([])) == [:wrong_clock]
 }
+
+test "wrong minutes are found" {
+  saved = box_score.recompute(game_of(["period 10:00", "6:00 home sub f for a", "end"]))
+  found = findings(saved, game_of(["period 10:00", "7:00 home sub f for a", "end"]))
+  expect found.size == 4  // Two players, and two lineups.
+  expect found.has(:wrong_total(:player(:home, "a"), :seconds, saved: 240, recomputed: 180))
+}

@@ -61,3 +61,14 @@ test "a correction only counts again until the same ten are back on the court" {
     == Stretch { start: 1, kept: 0 }
   expect affected_stretch(was, was) == Stretch { start: 6, kept: 0 }
 }
+
+test "correcting a time moves the seconds, and only counts again until the clock agrees" {
+  was = game_of(["period 10:00", "6:00 home sub f for a", "home foul b", "2:00 home foul c", "end"])
+  now = amended(was, 3, "7:00 home sub f for a")
+  expect affected_stretch(was, now) == Stretch { start: 3, kept: 1 }
+  var box = recompute(was)
+  box.correct(was, now)
+  expect box.views.total(starting_five, :seconds) == 180
+    and box.views.total(with_f, :seconds) == 420
+  expect box == recompute(now)
+}

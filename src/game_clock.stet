@@ -18,6 +18,15 @@ pub fn GameClock.periods(self) -> Int {
   }
 }
 
+// The seconds from this reading to the event's. It's 0 unless both are in the same open period.
+pub fn GameClock.seconds_until(self, event: Event) -> Int {
+  match (event, self) {
+    (:end, :open(_, left)) => left
+    (:team(some(time), _), :open(_, left)) => left - time
+    else => 0
+  }
+}
+
 // Returns the clock after the event.
 pub fn GameClock.after(self, event: Event) -> GameClock {
   match (event, self) {

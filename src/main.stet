@@ -154,8 +154,8 @@ fn run(path: Path, command: Command) -> Text {
     :delete(id) => commit(folder, [:delete(id)])
     :apply => commit(folder, notation.parse_batch(io.read_stdin()))
     :events => report.play_by_play(store.read_snapshot(folder).game)
-    :players => report.players(store.read_box_score(folder).views)
-    :lineups => report.lineups(store.read_box_score(folder).views)
+    :players => report.players(store.read_box_score(folder))
+    :lineups => report.lineups(store.read_box_score(folder))
     :check => check(folder)
   }
 }

@@ -148,6 +148,7 @@ fn Replay.run_clock(edit self, line: Line, to: Int) {
 
   if to == from { return }
   @need_lineups(line)
+  for side in ["home", "away"] { @count(side, copy @on_court[side], "seconds", from - to) }
   @left = to
 }
 
@@ -167,7 +168,7 @@ pub fn Replay.printed(self, name_count: Int) -> List<Text> {
     others = ["rebound", "assist", "steal", "block", "turnover", "foul", "for", "against"]
     margin = @get(row, "for") - @get(row, "against")
     [
-      row,
+      if @periods > 0 { "{row} {as_time(@get(row, "seconds"))}" } else { row },
       "{free + 2 * two + 3 * three}",
       "{two + three}-{two + three + @get(row, "missed 2") + @get(row, "missed 3")}",
       "{three}-{three + @get(row, "missed 3")}",

@@ -1,7 +1,7 @@
 // What the command prints.
 import unicode
 import ./audit { Finding }
-import ./box_score { Illegal }
+import ./box_score { BoxScore, Illegal }
 import ./changes { Change }
 import ./events { Entry, Side }
 import ./notation { event_text, time_text }
@@ -50,21 +50,23 @@ pub fn finding_text(finding: Finding) -> Text {
 }
 
 // The players' view, with the home side first and then by name.
-pub fn players(views: Views) -> Text {
-  totals_table("PLAYER", views, views.rows.keys().filter(subject => subject is :player(_, _)))
+pub fn players(box: BoxScore) -> Text {
+  totals_table("PLAYER", box, box.views.rows.keys().filter(subject => subject is :player(_, _)))
 }
 
 // The lineups' view, in the same order.
-pub fn lineups(views: Views) -> Text {
-  totals_table("LINEUP", views, views.rows.keys().filter(subject => subject is :lineup(_, _)))
+pub fn lineups(box: BoxScore) -> Text {
+  totals_table("LINEUP", box, box.views.rows.keys().filter(subject => subject is :lineup(_, _)))
 }
 
 const headings = "PTS FG 3P FT REB AST STL BLK TO PF FOR AGAINST +/-"
 
-fn totals_table(title: Str, views: Views, take subjects: List<Subject>) -> Text {
-  var rows: List<List<Text>> = ["SIDE {title} {headings}".words().map(word => "{word}")]
+fn totals_table(title: Str, box: BoxScore, take subjects: List<Subject>) -> Text {
+  has_minutes = box.court.clock.periods() > 0
+  minutes = if has_minutes { "MIN" } else { "" }
+  var rows: List<List<Text>> = ["SIDE {title} {minutes} {headings}".words().map(word => "{word}")]
   subjects.sort_by(subject => (Int(side_of(subject)), names_of(subject)))
-  for subject in subjects { rows.push(totals_row(views, subject)) }
+  for subject in subjects { rows.push(totals_row(box.views, subject, has_minutes)) }
   unicode.format_table(rows, List.filled_by(rows[0].size, at => if at < 2 {
     :left
   } else {
@@ -72,12 +74,12 @@ fn totals_table(title: Str, views: Views, take subjects: List<Subject>) -> Text 
   }))
 }
 
-fn totals_row(views: Views, subject: Subject) -> List<Text> {
+fn totals_row(views: Views, subject: Subject, has_minutes: Bool) -> List<Text> {
   scored = views.total(subject, :scored)
   allowed = views.total(subject, :allowed)
-  [
-    side_of(subject).name,
-    names_of(subject),
+  var cells: List<Text> = [side_of(subject).name, names_of(subject)]
+  if has_minutes { cells.push(time_text(views.total(subject, :seconds))) }
+  cells + [
     "{views.total(subject, :points)}",
     "{views.total(subject, :field_goals_made)}-{views.total(subject, :field_goals_tried)}",
     "{views.total(subject, :threes_made)}-{views.total(subject, :threes_tried)}",

@@ -6,7 +6,8 @@ import ./events { Action, Event, Five, Name, Side }
 // Whose totals a row of a view holds.
 pub type Subject = player(side: Side, name: Name) | lineup(side: Side, five: Five)
 
-// `scored` and `allowed` are each team's points while the subject was on the court.
+// `scored` and `allowed` are each team's points while the subject was on the court, and `seconds`
+// is how far the clock ran meanwhile.
 pub type Stat =
   | points
   | field_goals_made
@@ -23,9 +24,15 @@ pub type Stat =
   | fouls
   | scored
   | allowed
+  | seconds
 
-// How much an event adds to one total, when `court` is playing.
+// How much an event adds to one total, when `court` is as it was just before it.
 pub spec fn credit(court: Court, event: Event, subject: Subject, stat: Stat) -> Int {
+  if stat is :seconds {
+    is_playing = is_playing_for(:home, court, subject) or is_playing_for(:away, court, subject)
+    return if is_playing { seconds_run(court, event) } else { 0 }
+  }
+
   :team(_, :play(side, player, action)) = event else return 0
   match stat {
     :scored => if is_playing_for(side, court, subject) { worth(action, :points) } else { 0 }
@@ -36,6 +43,16 @@ pub spec fn credit(court: Court, event: Event, subject: Subject, stat: Stat) -> 
     }
     :assists => Int(action is :made(_, some(passer)) and answers_for(side, passer, court, subject))
     else => if answers_for(side, player, court, subject) { worth(action, stat) } else { 0 }
+  }
+}
+
+// How far an event runs the clock down.
+pub spec fn seconds_run(court: Court, event: Event) -> Int {
+  :open(_, left) = court.clock else return 0
+  match event {
+    :team(some(time), _) if time <= left => left - time
+    :end => left
+    else => 0
   }
 }
 
@@ -69,6 +86,6 @@ pub spec fn worth(action: Action, stat: Stat) -> Int {
     :blocks => Int(action is :block)
     :turnovers => Int(action is :turnover)
     :fouls => Int(action is :foul)
-    :assists | :scored | :allowed => 0
+    :assists | :scored | :allowed | :seconds => 0
   }
 }

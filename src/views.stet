@@ -32,6 +32,12 @@ pub fn Views.post(edit self, court: Court, event: Event, direction: Direction) {
       == (old self).total(subject, stat) + direction.sign * credit(court, event, subject, stat)
   }
 
+  seconds = court.clock.seconds_until(event)
+  if seconds > 0 {
+    @add_for_team(court, :home, :seconds, direction.sign * seconds)
+    @add_for_team(court, :away, :seconds, direction.sign * seconds)
+  }
+
   :team(_, :play(side, player, action)) = event else return
   @add_tallies(court, side, player, action, direction.sign)
   :made(shot, assist) = action else return

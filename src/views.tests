@@ -32,3 +32,15 @@ test "an event that's taken back leaves no row behind" {
   views.post(starting_court(), play, :take_back)
   expect views.rows.is_empty()
 }
+
+test "the seconds before a substitution go to the ten who were on the court" {
+  court = starting_court().after(event("period 10:00"))
+  var views = Views()
+  views.post(court, event("10:00 home sub f for a"), :count)
+  expect views.rows.is_empty()
+  views.post(court, event("6:42 home sub f for a"), :count)
+  expect views.rows.size == 12 and not views.rows.has(:player(:home, "f"))
+  expect views.rows.all((_, row) => row == Map<Stat, Int>.of_pairs([(:seconds, 198)]))
+  views.post(court, event("6:42 home sub f for a"), :take_back)
+  expect views.rows.is_empty()
+}
