@@ -66,6 +66,7 @@ type Command =
   | events  // list the events, with their ids
   | players  // print each player's totals
   | lineups  // print each lineup's totals
+  | score  // print each side's points by period, and the clock
   | check  // compare the saved totals with a full recomputation
 
 type Words = List<Text> where it.size > 0
@@ -106,7 +107,7 @@ fn check(folder: io.Folder) -> Text {
 
 fn open_folder(path: Path, command: Command) -> io.Folder {
   if command is :new { io.make_folders(path) }
-  only_reads = command is :events | :players | :lineups | :check
+  only_reads = command is :events | :players | :lineups | :score | :check
   (if only_reads {
     io.Folder.open_to_read(path)
   } else {
@@ -127,7 +128,7 @@ fn run(path: Path, command: Command) -> Text {
     store.commit returned _
   }
 
-  claim if command is :events | :players | :lineups | :check { store.commit never called }
+  claim if command is :events | :players | :lineups | :score | :check { store.commit never called }
 
   claim if command is not :new { io.make_folders never called and store.create never called }
 
@@ -138,7 +139,7 @@ fn run(path: Path, command: Command) -> Text {
       :insert(_, _) | :amend(_, _) | :delete(_) | :events | :check => true
       :apply => last notation.parse_batch(_) returned requests
         and not requests.all(request => request is :add(_))
-      :new | :add(_) | :players | :lineups => false
+      :new | :add(_) | :players | :lineups | :score => false
     }
   }
 
@@ -156,6 +157,7 @@ fn run(path: Path, command: Command) -> Text {
     :events => report.play_by_play(store.read_snapshot(folder).game)
     :players => report.players(store.read_box_score(folder))
     :lineups => report.lineups(store.read_box_score(folder))
+    :score => report.score(store.read_box_score(folder))
     :check => check(folder)
   }
 }

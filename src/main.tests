@@ -240,6 +240,13 @@ test "a game with a clock is recorded, corrected and read" with scenarios {
       away  11 23 4 5 7         3:00    0  0-1  0-1  0-0    0    0    0    0   0   0    0        0    0
 
       """
+    expect ok("score") == """
+      SIDE  1  2  TOTAL
+      home  5  0      5
+      away  2  0      2
+      period 2, 7:00 left
+
+      """
     expect ok("events") == """
       1 home lineup Ann Bea Cy Di Eve
       2 away lineup 11 23 30 4 7
@@ -267,6 +274,35 @@ test "minutes are shown once there's a period, from 0:00 to past 99:59" with sce
     _ = ok("apply", "delete 3\ndelete 5\ndelete 6\ndelete 7\n")
     expect not ok("players").contains("MIN")
     expect printed_rows("players") == ["home a 0 0-0 0-0 0-0 0 0 0 0 0 1 0 0 0"]
+  })
+}
+
+test "with no period, the score is just the totals" with scenarios {
+  with_game(["home made a 3", "home made b 1"], () => {
+    expect ok("score") == """
+      SIDE  TOTAL
+      home      4
+      away      0
+      no period yet
+
+      """
+  })
+}
+
+test "inserting a period moves the later points, and the score is read without the log"
+    with scenarios {
+  with_game(["period 10:00"] + List.filled(7, "home made a 3") + ["away made v 2"], () => {
+    _ = ok("apply", "insert 8 end\ninsert 8 period 10:00\nadd 0:00 home foul a\n")
+    expect ok("score").ends_with("\nperiod 2, 0:00 left\n")
+    _ = ok("add end")
+    remove_file("game/events.0")
+    expect ok("score") == """
+      SIDE   1  2  TOTAL
+      home  12  9     21
+      away   0  2      2
+      period 2 ended
+
+      """
   })
 }
 
@@ -318,6 +354,23 @@ test "check finds a wrong court, and then the illegal play that it let in" with 
   })
 }
 
+test "check finds a wrong period score and a wrong clock" with scenarios {
+  with_game(["period 10:00", "home made a 2"], () => {
+    other = game_of(["period 10:00", "end", "period 10:00", "home made a 2"])
+    forge(ForgedHead { ..saved_head(), box: box_score.recompute(other) })
+    outcome = run_command("game check")
+    expect outcome.exit_code == 4
+    expect outcome.stderr.starts_with("home a: seconds is 600, not 0\n")
+    expect outcome.stderr.ends_with("""
+      home period 2: points is 2, not 0
+      home period 1: points is 0, not 2
+      the saved clock isn't the one that the events leave
+      boxscore: the views don't match the events
+
+      """)
+  })
+}
+
 test "each kind of failure has its message and exit code" with scenarios {
   with_game([], () => {
     expect run_command("game add home foul f")
@@ -345,9 +398,11 @@ test "a reader that goes away ends the tool with 141" with scenarios {
   })
 }
 
-fn printed_rows(command: Str) -> List<Text> {
-  ok(command).lines()[1..].map(line => line.words().list().join(" "))
+fn printed_lines(command: Str) -> List<Text> {
+  ok(command).lines().map(line => line.words().list().join(" "))
 }
+
+fn printed_rows(command: Str) -> List<Text> { printed_lines(command)[1..] }
 
 fn expect_same_as(expected: Model) {
   game = model.replay(expected.lines)
@@ -355,6 +410,7 @@ fn expect_same_as(expected: Model) {
   expect ok("events") == expected.listing()
   expect printed_rows("players") == game.printed(1)
   expect printed_rows("lineups") == game.printed(5)
+  expect printed_lines("score") == game.printed_score()
   expect ok("check") == "ok: the views equal a recomputation from {count}\n"
 }
 

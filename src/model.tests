@@ -13,6 +13,7 @@ pub data Replay {
   periods: Int = 0,
   left: Int? = none,  // It's none outside a period.
   has_plays: Bool = false,
+  baskets: List<(Text, Int, Int)> = [],  // Each one's side, period and points.
 }
 
 pub data Refusal { reason: Text }
@@ -125,6 +126,7 @@ pub fn replay(lines: [Line]) -> Replay {
 
       if verb == "made" {
         points = words[3].to_int() else panic("a shot has its points")
+        game.baskets.push((side, game.periods, points))
         game.count(side, five, "for", points)
         game.count(other, copy game.on_court[other], "against", points)
       }
@@ -177,6 +179,30 @@ pub fn Replay.printed(self, name_count: Int) -> List<Text> {
       "{if margin > 0 { "+" } else { "" }}{margin}",
     ].join(" ")
   })
+}
+
+// The lines of `score`, in the same way.
+pub fn Replay.printed_score(self) -> List<Text> {
+  var heading = "SIDE"
+  for period in 1..=@periods { heading.add(" {period}") }
+  var lines: List<Text> = ["{heading} TOTAL"]
+  for side in ["home", "away"] {
+    own = @baskets.filter(basket => basket.0 == side)
+    var line = "{side}"
+    for period in 1..=@periods {
+      line.add(" {own.filter(basket => basket.1 == period).sum(basket => basket.2)}")
+    }
+
+    lines.push("{line} {own.sum(basket => basket.2)}")
+  }
+
+  lines + [
+    match @left {
+      some(left) => "period {@periods}, {as_time(left)} left"
+      none if @periods > 0 => "period {@periods} ended"
+      none => "no period yet"
+    },
+  ]
 }
 
 fn Replay.get(self, row: Str, column: Str) -> Int { @counts.get(("{row}", "{column}")) else 0 }

@@ -67,11 +67,7 @@ fn totals_table(title: Str, box: BoxScore, take subjects: List<Subject>) -> Text
   var rows: List<List<Text>> = ["SIDE {title} {minutes} {headings}".words().map(word => "{word}")]
   subjects.sort_by(subject => (Int(side_of(subject)), names_of(subject)))
   for subject in subjects { rows.push(totals_row(box.views, subject, has_minutes)) }
-  unicode.format_table(rows, List.filled_by(rows[0].size, at => if at < 2 {
-    :left
-  } else {
-    :right
-  }))
+  laid_out(rows, text_columns: 2)
 }
 
 fn totals_row(views: Views, subject: Subject, has_minutes: Bool) -> List<Text> {
@@ -96,9 +92,36 @@ fn totals_row(views: Views, subject: Subject, has_minutes: Bool) -> List<Text> {
   ]
 }
 
+// Each side's points in each period and in all, and then the clock.
+pub fn score(box: BoxScore) -> Text {
+  periods = List.filled_by(box.court.clock.periods(), at => at + 1)
+  var rows: List<List<Text>> = [["SIDE"] + periods.map(period => "{period}") + ["TOTAL"]]
+  for side in Side.all {
+    points = periods.map(period => "{box.views.total(:period(side, period), :points)}")
+    rows.push([side.name] + points + ["{box.views.score(side)}"])
+  }
+
+  clock = match box.court.clock {
+    :not_started | :untimed => "no period yet"
+    :open(period, left) => "period {period}, {time_text(left)} left"
+    :ended(period) => "period {period} ended"
+  }
+
+  "{laid_out(rows, text_columns: 1)}{clock}\n"
+}
+
+// The columns of text come first, and those of numbers are aligned right.
+fn laid_out(rows: [List<Text>], text_columns: Int) -> Text {
+  unicode.format_table(rows, List.filled_by(rows[0].size, at => if at < text_columns {
+    :left
+  } else {
+    :right
+  }))
+}
+
 fn side_of(subject: Subject) -> Side {
   match subject {
-    :player(side, _) | :lineup(side, _) => side
+    :player(side, _) | :lineup(side, _) | :period(side, _) => side
   }
 }
 
@@ -106,5 +129,6 @@ fn names_of(subject: Subject) -> Text {
   match subject {
     :player(_, name) => name
     :lineup(_, five) => five.join(" ")
+    :period(_, period) => "period {period}"
   }
 }

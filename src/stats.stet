@@ -2,9 +2,13 @@
 // proved against `credit`, and shares none of it.
 import ./court { Court }
 import ./events { Action, Event, Five, Name, Side }
+import ./game_clock { Period }
 
-// Whose totals a row of a view holds.
-pub type Subject = player(side: Side, name: Name) | lineup(side: Side, five: Five)
+// Whose totals a row of a view holds. A side's row for a period has only its points.
+pub type Subject =
+  | player(side: Side, name: Name)
+  | lineup(side: Side, five: Five)
+  | period(side: Side, period: Period)
 
 // `scored` and `allowed` are each team's points while the subject was on the court, and `seconds`
 // is how far the clock ran meanwhile.
@@ -34,6 +38,11 @@ pub spec fn credit(court: Court, event: Event, subject: Subject, stat: Stat) -> 
   }
 
   :team(_, :play(side, player, action)) = event else return 0
+  if subject is :period(team, period) {
+    is_in_period = court.clock is :open(current, _) and current == period
+    return if stat is :points and team == side and is_in_period { worth(action, stat) } else { 0 }
+  }
+
   match stat {
     :scored => if is_playing_for(side, court, subject) { worth(action, :points) } else { 0 }
     :allowed => if is_playing_for(side.opponent, court, subject) {
@@ -60,6 +69,7 @@ pub spec fn is_playing_for(team: Side, court: Court, subject: Subject) -> Bool {
   match subject {
     :player(side, name) => side == team and court.has(side, name)
     :lineup(side, five) => side == team and court.five(side) == five
+    :period(_, _) => false
   }
 }
 
@@ -68,6 +78,7 @@ pub spec fn answers_for(team: Side, player: Name, court: Court, subject: Subject
   match subject {
     :player(side, name) => side == team and name == player
     :lineup(_, _) => is_playing_for(team, court, subject)
+    :period(_, _) => false
   }
 }
 

@@ -1,4 +1,4 @@
-// The materialized views: a row of totals for each player and for each lineup.
+// The materialized views: a row of totals for each player, each lineup, and each side in a period.
 import bytes { Bytes }
 import ./court { Court }
 import ./events { Action, Event, Name, Side }
@@ -25,6 +25,13 @@ pub fn Views.total(self, subject: Subject, stat: Stat) -> Int {
   row.get(stat) else 0
 }
 
+// A side's score is its players' points, since a game needn't have periods.
+pub fn Views.score(self, side: Side) -> Int {
+  @rows.keys()
+    .filter(subject => subject is :player(team, _) and team == side)
+    .sum(player => @total(player, :points))
+}
+
 // Counts an event that happened while `court` was playing, or takes it back.
 pub fn Views.post(edit self, court: Court, event: Event, direction: Direction) {
   claim every subject: Subject, stat: Stat {
@@ -49,6 +56,7 @@ pub fn Views.post(edit self, court: Court, event: Event, direction: Direction) {
   @add_for_player(court, side, player, :points, points)
   @add_for_team(court, side, :scored, points)
   @add_for_team(court, side.opponent, :allowed, points)
+  if court.clock is :open(period, _) { @add(:period(side, period), :points, points) }
 }
 
 fn Views.add_tallies(edit self, court: Court, side: Side, name: Name, action: Action, sign: Int) {
