@@ -515,7 +515,10 @@ test "an old game can be given a period, but only before its first play" with sc
   })
 }
 
-const reads: List<Text> = ["game events", "game players", "game lineups", "game check"]
+const reads: List<Text> = [
+  "game events", "game players", "game lineups", "game score", "game check",
+]
+
 const first_plays: List<Text> = ["home sub f for a", "home made b 2", "away made v 3"]
 
 // Leaves the log as full as it can be, so that the next correction compacts it.
@@ -550,6 +553,27 @@ test "whatever fails, an addition is all there or not at all" with scenarios {
 test "whatever fails, a batch of corrections is all there or not at all" with scenarios {
   batch = "amend 3 home sub g for a\ninsert 5 home steal g\ndelete 4\n"
   with_game(first_plays, () => check_all_or_nothing("game apply", input: batch, reads: reads))
+}
+
+const timed_plays: List<Text> = [
+  "period 10:00",
+  "home made b 2",
+  "6:00 home sub f for a",
+  "2:00 away made v 3",
+]
+
+test "whatever fails, the minutes and the period scores move with their events" with scenarios {
+  set_time_limit(120s)
+  batch = each("add end\n", "amend 5 7:00 home sub g for a\ninsert 6 end\ninsert 6 period 5:00\n")
+  with_game(timed_plays, () => check_all_or_nothing("game apply", input: batch, reads: reads))
+}
+
+test "whatever fails while an old game is given a period, nothing is lost" with scenarios {
+  set_time_limit(120s)
+  scenarios.run(main, autostart: false, () => {
+    _ = restore_old_game(has_plays: true)
+    check_all_or_nothing("game insert 3 period 10:00", reads: reads)
+  })
 }
 
 test "whatever fails during a compaction, nothing is lost" with scenarios {
@@ -643,6 +667,11 @@ test "two commands at once act as if one ran after the other" (
     fill_log()
     check_concurrent(first.arguments, second.arguments, reads: reads)
   })
+}
+
+test "two commands at once on a running clock do too" with scenarios {
+  other = each("add end", "add 1:00 home made f 2", "amend 5 7:00 home sub f for a", "score")
+  with_game(timed_plays, () => check_concurrent("game add end", "game {other}", reads: reads))
 }
 
 test "of two commands that start one game, only one does" with scenarios {

@@ -84,6 +84,13 @@ test "adding an event and reading the totals each read just the head, however lo
   expect bytes_read() - start > 3 * head_size + log_size
 }
 
+test "ending a period reads just the head too" {
+  start_game(["period 10:00"] + List.filled(500, "5:00 home foul a"))
+  (head_size, start) = (io.read("game/head").size, bytes_read())
+  _ = commit(folder(), [:add(event("end"))])
+  expect bytes_read() - start == head_size
+}
+
 // Amends event 3 that many times, in one batch.
 fn amend_often(times: Size, line: Str) {
   _ = commit(folder(), List.filled(times, Request.amend(3, event(line))))

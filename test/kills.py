@@ -16,7 +16,7 @@ def run(game, command, batch=""):
 
 
 def state(game):
-    return [run(game, command) for command in ("events", "players", "lineups")]
+    return [run(game, command) for command in ("events", "players", "lineups", "score")]
 
 
 def run_and_kill(batch, delay):
@@ -43,6 +43,11 @@ retries = 0
 for turn in range(ROUNDS):
     # A new player comes on in each correction, and 40 of them at once soon cause a compaction.
     batch = f"amend 3 home sub p{turn} for a\n" * rng.choice([0, 1, 40]) + "add home made b 2\n"
+    if turn == ROUNDS // 2:
+        # From here on the game has a clock, and a correction moves minutes too.
+        batch += "insert 3 period 10:00\n"
+    elif turn > ROUNDS // 2:
+        batch += f"add 0:{rng.randrange(60):02} away made v 3\nadd end\nadd period 10:00\n"
     before = state("twin")
     began = time.monotonic()
     run("twin", "apply", batch)

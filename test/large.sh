@@ -28,3 +28,33 @@ test "$(ls game | tr '\n' ' ')" = 'events.1 head '
 test "$("$PROGRAM" game events | wc -l)" -eq 199904
 "$PROGRAM" game players | grep -q '^home  f  *99798 '
 "$PROGRAM" game lineups | grep -q '^away  t v w x y .* 150000  *99802  *+50198$'
+
+# The same size again with a clock, as 25,000 periods of the greatest length.
+"$PROGRAM" timed new
+awk 'BEGIN {
+  print "add home lineup a b c d e"
+  print "add away lineup v w x y z"
+  for (i = 0; i < 25000; i++) {
+    print "add period 99:59"
+    print "add 90:00 home sub f for a"
+    print "add 80:00 home made f 2 assist b"
+    print "add 70:00 home sub a for f"
+    print "add 60:00 away made v 3"
+    print "add away foul w"
+    print "add 0:00 home made a 1"
+    print "add end"
+  }
+}' | "$PROGRAM" timed apply | tail -n 1 | grep -qx 'added 200002'
+
+# A new first period renumbers all the others.
+printf 'insert 3 period 0:01\ninsert 3 end\n' | "$PROGRAM" timed apply > out
+"$PROGRAM" timed amend 4 91:00 home sub f for a | grep -qx 'amended 4'
+"$PROGRAM" timed add period 5:00 | grep -qx 'added 200005'
+"$PROGRAM" timed add end | grep -qx 'added 200006'
+
+"$PROGRAM" timed check | grep -qx 'ok: the views equal a recomputation from 200,006 events'
+"$PROGRAM" timed players | grep -q '^home  f  *500001:00  *50000 '
+"$PROGRAM" timed lineups | grep -q '^away  v w x y z  *2499588:21  *75000 '
+"$PROGRAM" timed score > out
+grep -q '^home  0  3  3 .* 3  *0  75000$' out
+grep -qx 'period 25002 ended' out
