@@ -36,7 +36,10 @@ pub spec fn court_after(start: Court, entries: [Entry]) -> Court {
 pub spec fn is_legal(start: Court, entries: [Entry]) -> Bool {
   last = entries.last() else return true
   earlier = entries[..entries.size - 1]
-  is_legal(start, earlier) and allows(court_after(start, earlier), last.event)
+  on = court_after(start, earlier)
+
+  // The last part only says that the period's number fits in an Int.
+  is_legal(start, earlier) and allows(on, last.event) and on.after(last.event) returns _
 }
 
 // One total, worked out from nothing but the entries.

@@ -109,7 +109,7 @@ fn Court.player_fault(self, event: TeamEvent) -> Fault? {
 
 // Returns the court after the event. A substitution of the wrong players moves nobody.
 pub fn Court.after(take self, event: Event) -> Court {
-  claim never panics
+  claim never panics except [game_clock.out_of_period_numbers]
   claim every team: Side, name: Name {
     result.has(team, name) == match event {
       :team(_, :lineup(side, five)) if side == team => five.has(name)

@@ -30,10 +30,13 @@ pub fn GameClock.seconds_until(self, event: Event) -> Int {
 // Returns the clock after the event.
 pub fn GameClock.after(self, event: Event) -> GameClock {
   match (event, self) {
-    (:period(length), _) => :open(@periods() + 1, length)
+    (:period(length), _) => :open(@periods().checked_add(1) else out_of_period_numbers(), length)
     (:end, :open(period, _)) => :ended(period)
     (:team(some(time), _), :open(period, _)) => :open(period, time)
     (:team(_, :play(_, _, _)), :not_started) => :untimed
     else => self
   }
 }
+
+// Each period is an event with an id, so a game would run out of ids first.
+pub fn out_of_period_numbers() -> never { panic("there are more periods than an Int can count") }
