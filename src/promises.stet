@@ -6,7 +6,7 @@ import ./events { Entry, Event, Five, Name, Side }
 import ./stats { Stat, Subject, credit }
 
 // Looks back for the latest event that sent the player on or off.
-spec fn is_on_court(game: [Entry], team: Side, name: Name) -> Bool {
+pub spec fn is_on_court(game: [Entry], team: Side, name: Name) -> Bool {
   last = game.last() else return false
   match last.event {
     :team(_, :lineup(side, five)) if side == team => five.has(name)
@@ -16,7 +16,7 @@ spec fn is_on_court(game: [Entry], team: Side, name: Name) -> Bool {
   }
 }
 
-proof fn the_court_follows_the_events(game: [Entry], side: Side, name: Name) {
+pub proof fn the_court_follows_the_events(game: [Entry], side: Side, name: Name) {
   require is_legal(Court {}, game)
   claim court_after(Court {}, game).has(side, name) == is_on_court(game, side, name)
 
@@ -79,7 +79,7 @@ pub proof fn a_basket_counts_for_the_five_on_court(game: [Entry], at: Int, team:
   if on.five(team) is some(playing) { a_lineup_has_one_spelling(five, playing) }
 }
 
-proof fn a_lineup_has_one_spelling(five: Five, other: Five) {
+pub proof fn a_lineup_has_one_spelling(five: Five, other: Five) {
   require every name in five { other.has(name) }
   claim five == other
 }
