@@ -12,10 +12,8 @@ pub data BoxScore { court: Court = Court {}, views: Views = Views() }
 pub BoxScore is Bytes {
   version = 2
 
-  // Every play adds to some total, so the views show whether there has been one.
   fn upgrade(take old: BoxScoreV1) -> BoxScore {
-    clock = if old.views.rows.is_empty() { GameClock.not_started } else { GameClock.untimed }
-    BoxScore { court: Court { ..old.court, clock }, views: old.views }
+    BoxScore { court: Court { ..old.court, clock: clock_of_old_game(old.views) }, views: old.views }
   }
 }
 
@@ -23,6 +21,11 @@ pub BoxScore is Bytes {
 data BoxScoreV1 { court: Court = Court {}, views: Views = Views() }
 
 pub BoxScoreV1 is Bytes
+
+// Every play adds to some total, so the views show whether there has been one.
+pub fn clock_of_old_game(views: Views) -> GameClock {
+  if views.rows.is_empty() { :not_started } else { :untimed }
+}
 
 // The first event that couldn't have happened.
 pub data Illegal { entry: Entry, fault: Fault }

@@ -1,11 +1,11 @@
 // What a right box score means to whoever keeps the clock. Like promises.stet, this is worded from
 // the play-by-play, as a check on the definitions that the code is proved against.
-import ./box_score { court_after, is_legal, recount }
+import ./box_score { BoxScore, court_after, is_legal, is_right, recount }
 import ./court { Court }
 import ./events { Entry, Five, Name, Side }
 import ./game_clock { Period }
 import ./promises { is_on_court }
-import ./stats { seconds_run }
+import ./stats { Stat, Subject, seconds_run }
 
 pub spec fn periods_in(game: [Entry]) -> Int { game.count(entry => entry.event is :period(_)) }
 
@@ -107,4 +107,42 @@ pub proof fn a_basket_counts_in_its_period(game: [Entry], at: Int, side: Side, p
 
   box_score.join(Court {}, game[..at + 1], game[at + 1..])
   the_clock_follows_the_events(game[..at])
+}
+
+// A game that was saved before there were clocks gets the one that its events would leave.
+pub proof fn an_old_game_gets_the_right_clock(box: BoxScore, game: [Entry]) {
+  require is_right(box, game), periods_in(game) == 0
+  claim box_score.clock_of_old_game(box.views) == box.court.clock
+
+  the_clock_follows_the_events(game)
+  only_plays_leave_totals(game)
+  if box.views.rows.keys().first() is some(subject) {
+    stat = box.views.rows[subject].keys()[0]
+    prove box.views.total(subject, stat) != 0
+  }
+}
+
+proof fn only_plays_leave_totals(game: [Entry]) {
+  require is_legal(Court {}, game), periods_in(game) == 0
+  claim has_a_play(game)
+    == any subject: Subject, stat: Stat { recount(Court {}, game, subject, stat) != 0 }
+
+  if game.last() is some(last) {
+    earlier = game[..game.size - 1]
+    only_plays_leave_totals(earlier)
+    the_clock_follows_the_events(earlier)
+    if last.event is :team(_, :play(side, player, action)) {
+      stat: Stat = match action {
+        :made(:free_throw, _) | :missed(:free_throw) => :free_throws_tried
+        :made(_, _) | :missed(_) => :field_goals_tried
+        :rebound => :rebounds
+        :steal => :steals
+        :block => :blocks
+        :turnover => :turnovers
+        :foul => :fouls
+      }
+
+      prove recount(Court {}, game, :player(side, player), stat) > 0
+    }
+  }
 }
