@@ -132,11 +132,6 @@ proof fn saved_rows_add_up(
   claim rows.sum(row => box.views.total(row, column.stat)) == expected(column, side, game)
 
   recounts_add_up(game, column, side, rows)
-  sum_same(
-    rows,
-    row => box.views.total(row, column.stat),
-    row => recount(Court {}, game, row, column.stat),
-  )
 }
 
 proof fn recounts_add_up(game: [Entry], column: Column, side: Side, rows: [Subject]) {
@@ -197,7 +192,6 @@ proof fn the_rows_in_play_add_up(game: [Entry], column: Column, side: Side) {
     == expected(column, side, game) - expected(column, side, earlier)
 
   timekeeping.the_clock_follows_the_events(earlier)
-  timekeeping.time_only_passes(game, earlier.size)
   one_event_adds_up(on, game[game.size - 1], column, side)
 }
 

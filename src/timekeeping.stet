@@ -64,7 +64,6 @@ pub proof fn time_counts_for_the_players_on_court(game: [Entry], at: Int, side: 
         0
       }
 
-  box_score.join(Court {}, game[..at], game[at..])
   promises.the_court_follows_the_events(game[..at], side, name)
   time_only_passes(game, at)
 }
@@ -78,7 +77,6 @@ pub proof fn time_counts_for_the_five_on_court(game: [Entry], at: Int, side: Sid
       + time_run(game[..at + 1])
       - time_run(game[..at])
 
-  box_score.join(Court {}, game[..at], game[at..])
   on = court_after(Court {}, game[..at])
   prove every name in five { on.has(side, name) } by {
     promises.the_court_follows_the_events(game[..at], side, name)
@@ -116,10 +114,6 @@ pub proof fn an_old_game_gets_the_right_clock(box: BoxScore, game: [Entry]) {
 
   the_clock_follows_the_events(game)
   only_plays_leave_totals(game)
-  if box.views.rows.keys().first() is some(subject) {
-    stat = box.views.rows[subject].keys()[0]
-    prove box.views.total(subject, stat) != 0
-  }
 }
 
 proof fn only_plays_leave_totals(game: [Entry]) {
