@@ -44,11 +44,10 @@ None.
   made all of its change or none. Look at `events` before repeating an `add` or an `insert`.
 - A command keeps to the game that GAME named when it began, even if the folder is renamed
   meanwhile. GAME may be a symbolic link, but `head` and the log may not.
-- Damage to committed bytes is reported, and never repaired or skipped. `add` doesn't read the log, so
-  it only notices one that's short or missing. `events`, `check` and corrections notice the rest.
-- If the log is `events.N`, the names `events.0` to `events.N+1` belong to the game, and a change
-  removes all but the log. Other files are left alone. But a folder that has any `events.N` and no
-  `head` is taken for a damaged game, so `new` refuses it.
+- Damage to committed bytes is reported, and never repaired or skipped. `add` notices a log that's
+  short or missing. `events`, `check` and corrections notice the rest.
+- Files that don't have one of the game's names are left alone. But a folder that has any `events.N`
+  and no `head` is taken for a damaged game, so `new` refuses it.
 - A new log gets the permissions of the one that it replaces, or of `head` if that one was empty or
   there was none.
 - If a replaced log can't be removed, the change still succeeds, with a warning.

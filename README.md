@@ -1,8 +1,8 @@
 # boxscore
 
-A storage engine for a basketball game's play-by-play. It keeps the events in a folder, along with
-saved totals for each player and each five-player lineup. Those stay equal to a full recomputation
-through corrections, kills and power cuts.
+A storage engine for a basketball game's play-by-play. It keeps one game's events in a folder, along
+with saved totals for each player, each five-player lineup and each period. Those stay equal to a
+full recomputation through corrections, kills and power cuts.
 
 ## Running it
 Build it with `stet release -o out/boxscore`, and put out/ on your PATH.
@@ -38,9 +38,11 @@ would rebound from the bench. Correct both events as one change:
 | `apply` | Reads those four from standard input, one a line, and makes all of them or none |
 | `events` | Lists the events in order, with their ids |
 | `players`, `lineups` | Print the saved totals. FOR and AGAINST are each team's points while they played |
-| `check` | Compares the saved totals with a full recomputation |
+| `score` | Prints each side's saved points by period and in all, and the clock |
+| `check` | Compares the saved totals, minutes, period scores and clock with a full recomputation |
 
-An EVENT is `home` or `away`, and then one of these. A NAME is one word, or a number.
+An EVENT is `period TIME`, or `end`, or else `[TIME] home|away` and then one of these. A NAME is one
+word, or a number.
 
     lineup NAME NAME NAME NAME NAME      the five who start the game or a period
     sub ENTERING for LEAVING
@@ -51,30 +53,76 @@ An EVENT is `home` or `away`, and then one of these. A NAME is one word, or a nu
 It exits with 1 if a change is refused, 2 for bad input, 3 if a file can't be read or written, 4 for
 damage or a failed check, and 5 if the command was carried out but couldn't print.
 
+## The clock
+A TIME is what's left in the period, from 0:00 to 99:59. `period TIME` starts the next period with
+at least 0:01, and `end` runs the clock down to 0:00 and closes it. An event with no time happens at
+the latest reading before it. When the clock runs down, those seconds go to the ten players and two
+lineups who were on the court just before.
+
+A game needn't have a clock, and can be given one later by corrections:
+
+    boxscore final insert 3 period 10:00
+    boxscore final amend 5 6:42 home sub Gia for Ann
+    boxscore final add end
+    boxscore final score
+
+    SIDE  1  TOTAL
+    home  3      3
+    away  2      2
+    period 1 ended
+
+Once there's a period, `players` and `lineups` have a column MIN, which counts up to the latest
+reading. A change is refused, naming the first event at fault, if in the game that it leaves:
+- the clock goes up within a period, or runs while a side has no lineup;
+- a period starts while another is open;
+- an `end`, or an event with a time, is outside a period;
+- a play is outside a period, and the game has any period.
+
+## Limits
+- `add` doesn't read the log, so it acknowledges an event even if the log is damaged in the middle.
+  No command salvages such a log.
+- A batch has no closing line. If its writer dies between two lines, `apply` commits those that arrived.
+- Copy and restore a game's folder whole, with real copies. An older `head` that's restored alone
+  passes `check`, and the next change erases the later events. A copy made of hard links (`cp -al`)
+  shares its log, so changing both games damages one.
+- If the log is `events.N`, the names `events.0` to `events.N+1` belong to the game, and a change
+  removes all but the log. So don't give a backup one of those names.
+- Games from before the clock still open. But once this version has made or changed a game, the
+  older program reports it as damaged.
+
 ## How it's stored
-`events.N` is a log of changes. `head` holds both views, who is on the court, and the size and
-checksum of the log's committed part. A change is synced to the log, committed by replacing `head`
+`events.N` is a log of changes. `head` holds the totals, who is on the court, the clock, and the size
+and checksum of the log's committed part. A change is synced to the log, committed by replacing `head`
 in one rename, and only then acknowledged. Readers ignore whatever `head` doesn't cover, and the next
 writer clears it away. Past 64 corrections, the log is compacted into the next N. Commands on the
 same game take turns.
 
-`add`, `players` and `lineups` read no past events. A correction reads the log, but only counts again
-from the first changed event until, after the last, the same ten are on the court as before. On a
-game of a million events, `add` took 2 ms, a correction 0.3 to 1 s, and `check` 0.5 s. Each
-correction in a batch searches the game, so a thousand early ones took 7 s there.
+`add`, `players`, `lineups` and `score` read no past events. A correction reads the log, but only
+counts again from the first changed event until, after the last, the same ten are on the court as
+before and the clock agrees. On a game of a million events, `add` took 5 ms, a correction 0.4 to 2 s,
+and `check` 0.8 s. With 125,000 periods, whose scores are all in `head`, `add` took 0.1 s. Each
+correction in a batch searches the game, so a thousand early ones take several seconds there.
 
 ## What's proved, and what's tested
 Proved of the totals, for every game:
-- If the totals equal a full recomputation, they still do after any addition or correction. What
-  each event is worth is defined in src/stats.stet.
+- If the totals equal a full recomputation, they still do after any addition or correction. That
+  includes the minutes, the period scores and the clock. What each event is worth is defined in
+  src/stats.stet.
 - From such totals, a new version of the game is accepted exactly when every play and assist is by
-  someone on the court, with both lineups known, and every substitution swaps a player who is on for
-  one who is off. A refusal leaves the totals alone.
+  someone on the court, with both lineups known, every substitution swaps a player who is on for
+  one who is off, and it keeps the clock's four rules above. A refusal leaves the totals alone.
 - In such a game, no event changes a total of a player who is off the court, or of a lineup that has
   one. A basket counts as points scored or allowed for each side's five on the court, and no total
   is negative.
-- The comparison that `check` makes finds nothing exactly when the game is legal, and the totals and
-  the court are right.
+- Time never runs backward. The seconds up to an event go to each player who was on the court just
+  before it and to their lineups, and to no other. A basket counts in the latest period to have
+  begun, and nothing else changes a period's score.
+- Each side's lineup minutes add up exactly to the time that has run, which is the periods' lengths
+  less what's left of the last. Its players' minutes add up to five times that. Its total is what
+  its baskets are worth, and so is the sum of its period scores, if there's a period.
+- The comparison that `check` makes finds nothing exactly when the game is legal, and the totals, the
+  court and the clock are right.
+- The clock that's worked out for a game from before the clock is the one that its events leave.
 
 Proved of the store. Call a folder *right* if its log makes the same game as all the changes ever
 committed, its totals equal a recomputation of that game, and its ids were given in order from 1.
@@ -92,7 +140,7 @@ committed, its totals equal a recomputation of that game, and its ids were given
   the name of one of the game's earlier logs or of its next one, or is a log with nothing committed.
 - A command opens the game's folder once, and reaches every file through it. So renaming the folder
   meanwhile can't mix two games.
-- `add`, `players`, `lineups` and a batch of additions read the contents of no file but `head`.
+- `add`, `players`, `lineups`, `score` and a batch of additions read the contents of no file but `head`.
 
 Those proofs stop at the calls that read and write files. Each is about one command, and takes it as
 given that the files hold what earlier commands wrote. They also assume the standard library's
@@ -105,8 +153,12 @@ Only tested:
   commands at once. A script kills the real program.
 - That a command goes through when the disk works, that damaged files are reported, and that a new
   log has the game's permissions.
-- Reading commands and printing, including the wording of acknowledgments. Random games and
-  corrections go through every command, and after each change the answer, the events and the totals
-  are compared with a plain model, which also checks each shot's points.
+- Reading the files of a game from before the clock. The proofs of the store only cover such a game
+  once a compaction has rewritten its log. Two games that the older program saved are in
+  test/old_games/.
+- Reading commands and printing, including times, the wording of acknowledgments, and which event a
+  refusal names. Random games and corrections, with and without a clock, go through every command.
+  After each change the answer, the events, the totals and the score are compared with a plain model,
+  which also checks each shot's points.
 
 Checked at run time: the files' checksums, whenever they're read.
