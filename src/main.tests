@@ -494,6 +494,16 @@ test "a game that was saved before there was a clock opens, and can be changed" 
   })
 }
 
+test "an old game's log can be compacted" with scenarios {
+  scenarios.run(main, autostart: false, () => {
+    var expected = restore_old_game(has_plays: true)
+    batch: List<Text> = List.filled(log.max_corrections, "amend 5 away made v 3")
+    expect ok("apply", batch.join("\n") + "\n") == expected.apply(batch)
+    expect read_file_bytes("game/events.0") is none
+    expect_same_as(expected)
+  })
+}
+
 test "an old game can be given a period, but only before its first play" with scenarios {
   scenarios.run(main, autostart: false, () => {
     has_plays = each(false, true)

@@ -2,9 +2,9 @@
 import ./box_score { BoxScore, court_after, is_legal, is_right, recount }
 import ./court { Court, allows }
 import ./events { Entry, Side }
+import ./game_clock { Period }
 import ./stats { Stat, Subject, credit, seconds_run }
 import ./timekeeping { periods_in, points_for, time_run }
-import ./game_clock { Period }
 
 pub proof fn the_minutes_add_up(box: BoxScore, game: [Entry], side: Side) {
   require is_right(box, game)
