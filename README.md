@@ -101,7 +101,7 @@ same game take turns.
 counts again from the first changed event until, after the last, the same ten are on the court as
 before and the clock agrees. On a game of a million events, `add` took 5 ms, a correction 0.4 to 2 s,
 and `check` 0.8 s. With 125,000 periods, whose scores are all in `head`, `add` took 0.1 s. Each
-correction in a batch searches the game, so a thousand early ones take several seconds there.
+correction in a batch searches the game, so a thousand early ones took 14 s there.
 
 ## What's proved, and what's tested
 Proved of the totals, for every game:
