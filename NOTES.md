@@ -1,7 +1,9 @@
 # Notes
 
 ## Open questions about the spec
-None.
+1. What should a rename do if OLD and NEW are ever on the court together, or one comes on for the
+   other? One player can't fill two places or replace themselves, so for now it's refused (exit 1),
+   naming the first such event. Correct that event, and then rename.
 
 ## Rules that must always hold
 1. The totals, minutes and period scores that I read are what recomputing them from the committed
@@ -16,6 +18,9 @@ None.
    event has been deleted, so no two events share one.
 8. Each side's lineup minutes add up exactly to the time that has run, its players' minutes to five
    times that, and its period scores to its total.
+9. A rename changes only names. Every event keeps its id, place and time, and the score, the clock
+   and the other side's totals stay as they were.
+10. Even if it's killed, a rename changes all of its events or none.
 
 ## Other rules that a user would notice
 - Names are compared exactly as they're typed. The same name on both sides is two players.
@@ -33,6 +38,9 @@ None.
 - A play is refused until both sides have a lineup.
 - A correction is also refused if a later substitution would take off someone who isn't on the court,
   or bring on someone who is.
+- A rename goes by the events as they stand. So it finds a player who has no totals yet, but not one
+  whose events have all been deleted or amended to name someone else.
+- A rename's count is in plain digits, like an id, with no commas.
 - Nobody assists their own basket, or a free throw.
 - Only a committed change spends an id, so the one that a refusal shows for a new event is still free.
 - A player or a lineup with no time and no other total isn't listed. A lineup's names are listed in
