@@ -109,7 +109,9 @@ fn Court.player_fault(self, event: TeamEvent) -> Fault? {
 
 // Returns the court after the event. A substitution of the wrong players moves nobody.
 pub fn Court.after(take self, event: Event) -> Court {
+  // Only a `period` can reach the one panic that's allowed, so no other event crashes at all.
   claim never panics except [game_clock.out_of_period_numbers]
+  claim before game_clock.out_of_period_numbers() { event is :period(_) }
   claim every team: Side, name: Name {
     result.has(team, name) == match event {
       :team(_, :lineup(side, five)) if side == team => five.has(name)
