@@ -159,6 +159,16 @@ pub fn additions(entries: [Entry]) -> List<Change> {
   added
 }
 
+// The changes that turn `was` into `now`, whose events have the same ids in the same places.
+pub fn amendments(was: [Entry], now: [Entry]) -> List<Change> {
+  var batch = List<Change>()
+  for at, entry in now {
+    if entry != was[at] { batch.push(:amended(entry)) }
+  }
+
+  batch
+}
+
 proof fn additions_append(start: [Entry], batch: [Change], entries: [Entry]) {
   require batch.size == entries.size, every at in 0..batch.size { batch[at] == :added(entries[at]) }
   claim can_replay(start, batch) and replayed(start, batch) == start + entries

@@ -14,6 +14,7 @@ import ./changes { Change, NoSuchEvent, Request, can_replay, carries_out, gives_
 import ./court { Court }
 import ./events { Entry, Id }
 import ./log { Damaged }
+import ./renames { Rename }
 
 pub const head_name = "head"
 
@@ -40,6 +41,9 @@ spec fn was_found(folder: io.Folder, past: [Change], logged: [Change]) -> Bool {
 }
 
 pub type WrongFolder = holds_no_game | holds_a_game
+
+// No event of the side has the name that was to be changed.
+pub data NoSuchPlayer { rename: Rename }
 
 // The disk failed while the head was being replaced, so either head may be in place.
 pub data Unconfirmed { error: io.Error }
@@ -184,18 +188,42 @@ pub fn commit(folder: io.Folder, requests: [Request]) -> List<Change> {
       if was_found(folder, past, logged) { is_right(head.box, replayed([], past + batch)) }
     }
 
-    head.mark = if head.mark.corrections_with(batch) > log.max_corrections {
-      log.compact(folder, head.mark, now, like: head_name)
-    } else {
-      log.append(folder, head.mark, batch, like: head_name)
-    }
+    head.mark = log_corrections(folder, head.mark, batch, now)
   }
 
+  publish(folder, head)
+  batch
+}
+
+// Amends every event that names the player, as one commit, and returns how many those were.
+pub fn rename(folder: io.Folder, wanted: Rename) -> Size {
+  _lock = folder.lock(shared: false)
+  var head = read_head(folder)
+  was = log.read(folder, head.mark)
+  now = wanted.applied_to(was)
+  batch = changes.amendments(was, now)
+  if batch.is_empty() { fail NoSuchPlayer { rename: wanted } }
+  head.box.correct(was, now)
+  head.mark = log_corrections(folder, head.mark, batch, now)
+  publish(folder, head)
+  batch.size
+}
+
+// Writes a batch that leaves the game `now`, and returns the mark that would commit it.
+fn log_corrections(folder: io.Folder, mark: log.Mark, batch: [Change], now: [Entry]) -> log.Mark {
+  if mark.corrections_with(batch) > log.max_corrections {
+    log.compact(folder, mark, now, like: head_name)
+  } else {
+    log.append(folder, mark, batch, like: head_name)
+  }
+}
+
+// Commits what the head covers.
+fn publish(folder: io.Folder, head: Head) {
   save_head(folder, head)
 
   // The change is committed whatever happens here, and the next one tries this again.
   log.remove_older(folder, head.mark) catch e { Log.line("boxscore: an old log remains: {e}") }
-  batch
 }
 
 fn holds_game_files(folder: io.Folder) -> Bool {

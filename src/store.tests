@@ -182,3 +182,25 @@ test "a game's first log gets the head's permissions, even if it's compacted at 
   _ = commit(folder(), [Request.add(lineup)] + amendments)
   expect modes() == [mode, mode]
 }
+
+const a_to_f = Rename { side: :home, from: "a", to: "f" }
+
+test "a rename is logged as amendments, and compacts the log if they're too many" {
+  (fouls, kept) = each((log.max_corrections - 1, "events.0"), (log.max_corrections, "events.1"))
+  start_game(List.filled(fouls, "home foul a") + ["home foul b"])
+  expect rename(folder(), a_to_f) == fouls + 1
+  expect io.list_names("game") == [kept, "head"]
+
+  var game = game_of(List.filled(fouls, "home foul f") + ["home foul b"])
+  game[0].event = event("home lineup b c d e f")
+  expect read_snapshot(folder()) == Snapshot { game, box: box_score.recompute(game) }
+}
+
+test "a refused rename changes no byte" {
+  start_game(["home foul a", "home sub f for b"])
+  files = saved_files()
+  expect rename(folder(), Rename { ..a_to_f, side: :away }) fails NoSuchPlayer { .. }
+  expect rename(folder(), Rename { ..a_to_f, to: "b" }) fails renames.BothInLineup { .. }
+  expect rename(folder(), a_to_f) fails Illegal { .. }
+  expect saved_files() == files
+}
