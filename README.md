@@ -36,6 +36,7 @@ would rebound from the bench. Correct both events as one change:
 | `insert ID EVENT` | Records an event just before that one |
 | `amend ID EVENT`, `delete ID` | Replaces or removes an event |
 | `apply` | Reads those four from standard input, one a line, and makes all of them or none |
+| `rename SIDE OLD NEW` | Changes a player's name in every event of that side, and prints how many changed |
 | `events` | Lists the events in order, with their ids |
 | `players`, `lineups` | Print the saved totals. FOR and AGAINST are each team's points while they played |
 | `score` | Prints each side's saved points by period and in all, and the clock |
@@ -52,6 +53,18 @@ word, or a number.
 
 It exits with 1 if a change is refused, 2 for bad input, 3 if a file can't be read or written, 4 for
 damage or a failed check, and 5 if the command was carried out but couldn't print.
+
+## Renaming a player
+    boxscore final rename home Gia Gina
+    renamed Gia to Gina in 2 events
+
+Only the whole name matches, exactly as typed, and only on that side. Every event keeps its id, place
+and time, and either all of them change or none. If NEW is already a player, the two become one, with
+their totals, minutes and lineups combined. OLD isn't remembered, so using it again makes a new player.
+
+A rename is refused if no event of that side names OLD. It's also refused, naming the first event at
+fault, if OLD and NEW are ever on the court together or one comes on for the other. `apply` doesn't
+take it.
 
 ## The clock
 A TIME is what's left in the period, from 0:00 to 99:59. `period TIME` starts the next period with

@@ -8,8 +8,9 @@ import ./changes { NoSuchEvent, Request }
 import ./events { Event, Id }
 import ./log { Damaged }
 import ./notation { BadLine, Mistake }
+import ./renames { BothInLineup }
 import ./report
-import ./store { Unconfirmed, WrongFolder }
+import ./store { NoSuchPlayer, Unconfirmed, WrongFolder }
 
 // These are all the ways in which the program touches a file. Only two of them can get at a file's
 // contents, `log.read` and `io.Folder.read`, and `run` says when each is used.
@@ -36,13 +37,13 @@ claim never uses files except [run]
 
 // Each kind of write has one way in, whose claims say what it writes.
 claim never uses io.Folder.save except [store.save_head]
-claim never uses store.save_head except [store.create, store.commit]
+claim never uses store.save_head except [store.create, store.commit, store.rename]
 claim never uses io.Folder.open_to_write except [log.append]
 claim never uses io.Folder.create_new except [log.append]
-claim never uses log.append except [store.commit]
+claim never uses log.append except [store.commit, store.rename]
 claim never uses io.Folder.remove except [log.remove_log]
 claim never uses log.remove_log except [log.append, log.remove_older]
-claim never uses log.remove_older except [store.commit]
+claim never uses log.remove_older except [store.commit, store.rename]
 
 // Records a basketball game in the folder GAME, and keeps its players' and lineups' totals.
 // An EVENT is period TIME, or end, or else [TIME] home|away and then one of these:
@@ -62,6 +63,7 @@ type Command =
   | insert(id: Id, event: Words)  // record an event just before the one with this id
   | amend(id: Id, event: Words)  // replace an event
   | delete(id: Id)  // remove an event
+  | rename(side: Text, old: Text, new: Text)  // change a player's name in every event of a side
   | apply  // make the changes on standard input, one a line: all of them or none
   | events  // list the events, with their ids
   | players  // print each player's totals
@@ -94,6 +96,10 @@ fn commit(folder: io.Folder, requests: [Request]) -> Text {
   }
 
   report.acknowledgments(store.commit(folder, requests))
+}
+
+fn rename(folder: io.Folder, wanted: renames.Rename) -> Text {
+  report.renamed(wanted, store.rename(folder, wanted))
 }
 
 data Mismatch { findings: List<Finding> }
@@ -136,7 +142,7 @@ fn run(path: Path, command: Command) -> Text {
   claim before io.Folder.read(_, name, _) { name == store.head_name }
   claim before log.read(_, _) {
     match command {
-      :insert(_, _) | :amend(_, _) | :delete(_) | :events | :check => true
+      :insert(_, _) | :amend(_, _) | :delete(_) | :rename(_, _, _) | :events | :check => true
       :apply => last notation.parse_batch(_) returned requests
         and not requests.all(request => request is :add(_))
       :new | :add(_) | :players | :lineups | :score => false
@@ -153,6 +159,7 @@ fn run(path: Path, command: Command) -> Text {
     :insert(before, words) => commit(folder, [:insert(before, event_of(words))])
     :amend(id, words) => commit(folder, [:amend(id, event_of(words))])
     :delete(id) => commit(folder, [:delete(id)])
+    :rename(side, from, to) => rename(folder, notation.parse_rename(side, from, to))
     :apply => commit(folder, notation.parse_batch(io.read_stdin()))
     :events => report.play_by_play(store.read_snapshot(folder).game)
     :players => report.players(store.read_box_score(folder))
@@ -177,6 +184,9 @@ fn main() -> u8 {
     return match e {
       Illegal(illegal) => stop(:refused, "refused: {report.why_illegal(illegal)}")
       NoSuchEvent(missing) => stop(:refused, "refused: there's no event {missing.id}")
+      NoSuchPlayer(missing) =>
+        stop(:refused, "refused: no {missing.rename.side.name} event names {missing.rename.from}")
+      BothInLineup(clash) => stop(:refused, "refused: {report.why_not_one_player(clash)}")
       WrongFolder(:holds_a_game) => stop(:refused, "refused: that folder already holds a game")
       WrongFolder(:holds_no_game) => stop(:bad_input, "there's no game there; start one with new")
       Mistake(mistake) => stop(:bad_input, mistake.message)

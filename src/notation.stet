@@ -1,6 +1,7 @@
 // How events and requests are written, on the command line, in a batch and in listings.
 import ./changes { Request }
 import ./events { Action, Event, Id, Name, PeriodLength, Shot, Side, TeamEvent, Time }
+import ./renames { Rename }
 
 pub table Mistake | message: Str {
   side            | "an event begins with home or away, after any time, or is period TIME or end"
@@ -14,6 +15,7 @@ pub table Mistake | message: Str {
   play            | "expected: lineup, sub, made, missed, or rebound|steal|block|turnover|foul NAME"
   request         | "expected: add EVENT, insert ID EVENT, amend ID EVENT or delete ID"
   id              | "an id is a number from 1 up"
+  rename          | "expected: rename home|away OLD NEW, with two different names"
   not_utf8        | "the line isn't UTF-8"
   unfinished      | "the line has no newline at its end, so the input may have been cut short"
 }
@@ -54,6 +56,12 @@ fn parse_line(line: [u8]) -> Request? {
 fn parse_id(word: Str) -> Id {
   number = word.to_int() else fail Mistake.id
   Id.of(number) else fail Mistake.id
+}
+
+pub fn parse_rename(side: Str, from: Str, to: Str) -> Rename {
+  team = Side.from_name(side) else fail Mistake.rename
+  if from == to { fail Mistake.rename }
+  Rename { side: team, from: parse_name(from), to: parse_name(to) }
 }
 
 pub fn parse_event(words: [Str]) -> Event {

@@ -5,6 +5,7 @@ import ./box_score { BoxScore, Illegal }
 import ./changes { Change }
 import ./events { Entry, Side }
 import ./notation { event_text, time_text }
+import ./renames { BothInLineup, Rename }
 import ./stats { Subject }
 import ./views { Views }
 
@@ -17,6 +18,10 @@ pub fn acknowledgments(batch: [Change]) -> Text {
       :deleted(id) => "deleted {id}\n"
     })
     .join("")
+}
+
+pub fn renamed(rename: Rename, count: Size) -> Text {
+  "renamed {rename.from} to {rename.to} in {count} {if count == 1 { "event" } else { "events" }}\n"
 }
 
 pub fn play_by_play(game: [Entry]) -> Text {
@@ -36,8 +41,14 @@ pub fn why_illegal(illegal: Illegal) -> Text {
     :plays_before_period => "there would be plays before the first period"
   }
 
-  "{reason} at event {illegal.entry.id} ({event_text(illegal.entry.event)})"
+  "{reason} {at_event(illegal.entry)}"
 }
+
+pub fn why_not_one_player(clash: BothInLineup) -> Text {
+  "{clash.rename.from} and {clash.rename.to} are both in the lineup {at_event(clash.entry)}"
+}
+
+fn at_event(entry: Entry) -> Text { "at event {entry.id} ({event_text(entry.event)})" }
 
 pub fn finding_text(finding: Finding) -> Text {
   match finding {
