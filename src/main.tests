@@ -578,6 +578,35 @@ test "so does every answer in a game with a clock" (seed: u32) with scenarios {
   compare_with_model(seed, with_clock: true)
 }
 
+fn expect_same_rename(edit expected: Model, side: Str, from: Str, to: Str) {
+  answer = (CommandResult { stdout: expected.rename(side, from, to) }) catch refusal {
+    failure(1, "refused: {refusal.reason}")
+  }
+
+  expect run_command("game rename {side} {from} {to}") == answer
+  expect_same_as(expected)
+}
+
+test "so does every rename, among the other changes" (seed: u32, with_clock: Bool) with scenarios {
+  set_time_limit(120s)
+  scenarios.run(main, autostart: false, () => {
+    _ = ok("new")
+    var rng = random.new(seed), expected = Model {}
+
+    // Some of these are also other words of an event.
+    var names: List<Text> = ["a", "b", "c", "d", "e", "f", "g", "A", "2", "for", "home", "0:00"]
+    for _ in 0..24 {
+      for _ in 0..2 {
+        request = expected.random_request(edit rng, with_clock)
+        expect run_command("game {request}") == answer_of(edit expected, [request])
+      }
+
+      rng.shuffle(edit names)
+      expect_same_rename(edit expected, ["home", "away"][rng.below(2)], names[0], names[1])
+    }
+  })
+}
+
 // The release before the game clock saved these. One has just the starters. The other goes on with
 // the changes in `old_changes`.
 const old_starters = embed "../test/old_games/starters/"
@@ -622,6 +651,14 @@ test "an old game's log can be compacted" with scenarios {
     expect ok("apply", batch.join("\n") + "\n") == expected.apply(batch)
     expect read_file_bytes("game/events.0") is none
     expect_same_as(expected)
+  })
+}
+
+test "an old game's player can be renamed" with scenarios {
+  scenarios.run(main, autostart: false, () => {
+    var expected = restore_old_game(has_plays: each(false, true))
+    expect_same_rename(edit expected, "home", "a", "q")
+    expect ok("events").starts_with("1 home lineup b c d e q\n")
   })
 }
 
@@ -714,6 +751,18 @@ test "whatever fails during a compaction, nothing is lost" with scenarios {
   })
 }
 
+test "whatever fails, a rename changes all of its events or none" with scenarios {
+  set_time_limit(120s)
+  with_game(timed_plays + ["1:00 home made f 2 assist b"], () => {
+    compacts = each(false, true)
+    if compacts { fill_log() }
+
+    // Once it's committed, running it again is refused. So a replaced log awaits the next change.
+    replaced: List<Text> = if compacts { ["game/events.0"] } else { [] }
+    check_all_or_nothing("game rename home b q", reads: reads, ignored_files: replaced)
+  })
+}
+
 test "whatever fails while an earlier kill is cleaned up, nothing is lost" with scenarios {
   set_time_limit(120s)
   with_game(first_plays, () => {
@@ -803,6 +852,13 @@ test "two commands at once act as if one ran after the other" (
 test "two commands at once on a running clock do too" with scenarios {
   other = each("add end", "add 1:00 home made f 2", "amend 5 7:00 home sub f for a", "score")
   with_game(timed_plays, () => check_concurrent("game add end", "game {other}", reads: reads))
+}
+
+test "a rename misses no event that's committed just before it" with scenarios {
+  other = each("add home foul b", "amend 5 home foul b", "rename home b r", "check")
+  with_game(first_plays, () => {
+    check_concurrent("game rename home b q", "game {other}", reads: reads)
+  })
 }
 
 test "of two commands that start one game, only one does" with scenarios {

@@ -53,6 +53,37 @@ pub fn Model.apply(edit self, batch: [Text]) -> Text {
   printed
 }
 
+// Renames a player, and returns the acknowledgment. A rename that's refused changes nothing.
+pub fn Model.rename(edit self, side: Str, from: Str, to: Str) -> Text {
+  var lines = List<Line>(), count = 0
+  for line in @lines {
+    var words = line.text.words().map(word => "{word}")
+    start = if words[0].has(':') { 1 } else { 0 }
+    if words[start] == side {
+      is_lineup = words[start + 1] == "lineup"
+      if is_lineup and words[start + 2..].has(from) and words[start + 2..].has(to) {
+        _ = replay(lines)
+        fail line.refusal("{from} and {to} are both in the lineup")
+      }
+
+      // Outside a lineup, a name comes just after the verb, or last after "for" or "assist".
+      for at in start + 2..words.size {
+        is_name = is_lineup or at == start + 2 or (at == words.size - 1 and at > start + 3)
+        if is_name and words[at] == from { words[at] = to }
+      }
+    }
+
+    text = as_listed(words.map(word => word[..]))
+    if text != line.text { count += 1 }
+    lines.push(Line { id: line.id, text })
+  }
+
+  if count == 0 { fail Refusal { reason: "no {side} event names {from}" } }
+  _ = replay(lines)
+  @lines = lines
+  "renamed {from} to {to} in {count} event{if count > 1 { "s" } else { "" }}\n"
+}
+
 // What `events` prints.
 pub fn Model.listing(self) -> Text { @lines.map(line => "{line.id} {line.text}\n").join("") }
 
@@ -245,6 +276,7 @@ fn Replay.random_event(self, edit rng: random.Rng) -> Text {
 
   // Both sides use the same names. Those on the court usually come first.
   var names: List<Text> = ["a", "b", "c", "d", "e", "f", "g"]
+  for name in @on_court[side] { names.push_unique(name) }  // A rename may have brought in others.
   rng.shuffle(edit names)
   if rng.below(8) > 0 { names.sort_by(name => not @on_court[side].has(name)) }
   if @on_court[side].is_empty() { return "{side} lineup {names[..5].join(" ")}" }

@@ -10,7 +10,9 @@ ROUNDS = 200
 
 
 def run(game, command, batch=""):
-    done = subprocess.run([PROGRAM, game, command], input=batch, text=True, capture_output=True)
+    done = subprocess.run(
+        [PROGRAM, game, *command.split()], input=batch, text=True, capture_output=True
+    )
     assert done.returncode == 0, (game, command, done.stderr)
     return done.stdout
 
@@ -19,10 +21,10 @@ def state(game):
     return [run(game, command) for command in ("events", "players", "lineups", "score")]
 
 
-def run_and_kill(batch, delay):
-    """Returns whether any of the batch was acknowledged."""
+def run_and_kill(command, batch, delay):
+    """Returns whether any of the change was acknowledged."""
     child = subprocess.Popen(
-        [PROGRAM, "game", "apply"], stdin=subprocess.PIPE, stdout=subprocess.PIPE, text=True
+        [PROGRAM, "game", *command.split()], stdin=subprocess.PIPE, stdout=subprocess.PIPE, text=True
     )
     child.stdin.write(batch)
     child.stdin.close()
@@ -31,6 +33,27 @@ def run_and_kill(batch, delay):
     printed = child.stdout.read()
     assert child.wait() in (0, -9)
     return printed != ""
+
+
+def change_both(turn, command, batch=""):
+    """Makes a change in both games, and returns how many kills came before its commit."""
+    before = state("twin")
+    began = time.monotonic()
+    run("twin", command, batch)
+    delay = rng.uniform(0, time.monotonic() - began)
+    after = state("twin")
+
+    kills = 0
+    while True:
+        acknowledged = run_and_kill(command, batch, delay)
+        run("game", "check")
+        now = state("game")
+        if now == after:
+            return kills
+        assert not acknowledged, f"round {turn}: an acknowledged change was lost"
+        assert now == before, f"round {turn}: part of a change is showing"
+        delay = delay * 1.5 + 0.0002
+        kills += 1
 
 
 # The twin gets the same changes, and is never killed.
@@ -48,22 +71,10 @@ for turn in range(ROUNDS):
         batch += "insert 3 period 10:00\n"
     elif turn > ROUNDS // 2:
         batch += f"add 0:{rng.randrange(60):02} away made v 3\nadd end\nadd period 10:00\n"
-    before = state("twin")
-    began = time.monotonic()
-    run("twin", "apply", batch)
-    delay = rng.uniform(0, time.monotonic() - began)
-    after = state("twin")
-
-    while True:
-        acknowledged = run_and_kill(batch, delay)
-        run("game", "check")
-        now = state("game")
-        if now == after:
-            break
-        assert not acknowledged, f"round {turn}: an acknowledged change was lost"
-        assert now == before, f"round {turn}: part of a change is showing"
-        delay = delay * 1.5 + 0.0002
-        retries += 1
+    retries += change_both(turn, "apply", batch)
+    if turn % 10 == 0:
+        # These name more events each time, until each of them compacts the log.
+        retries += change_both(turn, "rename home b q") + change_both(turn, "rename home q b")
 
 for game in ("game", "twin"):
     run(game, "apply", "add home foul b\n")

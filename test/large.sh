@@ -58,3 +58,10 @@ printf 'insert 3 period 0:01\ninsert 3 end\n' | "$PROGRAM" timed apply > out
 "$PROGRAM" timed score > out
 grep -q '^home  0  3  3 .* 3  *0  75000$' out
 grep -qx 'period 25002 ended' out
+
+# A rename of 75,001 events leaves the score alone, and so does one of a single lineup.
+"$PROGRAM" timed rename home a 1 | grep -qx 'renamed a to 1 in 75001 events'
+"$PROGRAM" timed rename away z 0 | grep -qx 'renamed z to 0 in 1 event'
+"$PROGRAM" timed check | grep -qx 'ok: the views equal a recomputation from 200,006 events'
+"$PROGRAM" timed lineups | grep -q '^away  0 v w x y  *2499588:21  *75000 '
+"$PROGRAM" timed score | cmp - out
