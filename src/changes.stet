@@ -1,6 +1,7 @@
 // The ways to change a game's sequence of events.
 import bytes { Bytes }
 import ./events { Entry, Event, Id }
+import ./ids { has_distinct_ids }
 
 // What a scorekeeper asks for.
 pub type Request =
@@ -161,8 +162,20 @@ pub fn additions(entries: [Entry]) -> List<Change> {
 
 // The changes that turn `was` into `now`, whose events have the same ids in the same places.
 pub fn amendments(was: [Entry], now: [Entry]) -> List<Change> {
+  proved require now.size == was.size, every at in 0..was.size { now[at].id == was[at].id }
+  claim if has_distinct_ids(was) { can_replay(was, result) and replayed(was, result) == now }
+  claim result.size == range_list(0, was.size).count(at => now[at] != was[at])
+  claim every next_id: Int { gives_ids(result, next_id, next_id) }
+
   var batch = List<Change>()
   for at, entry in now {
+    invariant if has_distinct_ids(was) {
+      can_replay(was, batch) and replayed(was, batch) == now[..at] + was[at..]
+    }
+
+    invariant batch.size == range_list(0, at).count(done => now[done] != was[done])
+    invariant every next_id: Int { gives_ids(batch, next_id, next_id) }
+
     if entry != was[at] { batch.push(:amended(entry)) }
   }
 

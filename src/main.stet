@@ -99,6 +99,10 @@ fn commit(folder: io.Folder, requests: [Request]) -> Text {
 }
 
 fn rename(folder: io.Folder, wanted: renames.Rename) -> Text {
+  claim if succeeds {
+    last store.rename(_, wanted) returned count and result == report.renamed(wanted, count)
+  }
+
   report.renamed(wanted, store.rename(folder, wanted))
 }
 
@@ -129,11 +133,13 @@ fn run(path: Path, command: Command) -> Text {
   claim io.Folder.open_to_edit.calls.size + io.Folder.open_to_read.calls.size <= 1
 
   // A change makes exactly one commit, and a command that's meant to read writes nothing.
-  claim store.commit.calls.size <= 1
+  claim store.commit.calls.size + store.rename.calls.size <= 1
   claim if succeeds and command is :add(_) | :insert(_, _) | :amend(_, _) | :delete(_) | :apply {
     store.commit returned _
   }
 
+  claim if succeeds and command is :rename(_, _, _) { store.rename returned _ }
+  claim if command is not :rename(_, _, _) { store.rename never called }
   claim if command is :events | :players | :lineups | :score | :check { store.commit never called }
 
   claim if command is not :new { io.make_folders never called and store.create never called }

@@ -1,16 +1,78 @@
 // Gives a player another name, throughout a game.
 import ./box_score
-import ./events { Action, Entry, Event, Name, Side }
+import ./events { Action, Entry, Event, Five, Name, Side, TeamEvent }
 
-pub data Rename { side: Side, from: Name, to: Name }
+pub data Rename { side: Side, from: Name, to: Name } where from != to
 
 // This lineup has both names, so it would be left with four players.
 pub data BothInLineup { rename: Rename, entry: Entry }
 
+// What a player is called afterwards.
+pub spec fn Rename.name_after(self, side: Side, name: Name) -> Name {
+  if side == @side and name == @from { @to } else { name }
+}
+
+pub spec fn Rename.has_both(self, side: Side, five: Five) -> Bool {
+  side == @side and five.has(@from) and five.has(@to)
+}
+
+// Whether `now` is the same five people as `was`, by the names that they have afterwards.
+pub spec fn Rename.turns_five(self, side: Side, was: Five, now: Five) -> Bool {
+  if side != @side or not was.has(@from) { return now == was }
+  not was.has(@to) and every name: Name {
+    now.has(name) == (name == @to or (name != @from and was.has(name)))
+  }
+}
+
+spec fn Rename.turns_team_event(self, was: TeamEvent, now: TeamEvent) -> Bool {
+  match was {
+    :lineup(side, five) =>
+      now is :lineup(team, next) and team == side and @turns_five(side, five, next)
+    :substitution(side, entering, leaving) =>
+      now == :substitution(side, @name_after(side, entering), @name_after(side, leaving))
+    :play(side, player, :made(shot, some(passer))) =>
+      now == :play(side, @name_after(side, player), :made(shot, @name_after(side, passer)))
+    :play(side, player, action) => now == :play(side, @name_after(side, player), action)
+  }
+}
+
+pub spec fn Rename.turns_event(self, was: Event, now: Event) -> Bool {
+  :team(time, what) = was else return now == was
+  now is :team(reading, next) and reading == time and @turns_team_event(what, next)
+}
+
+// Whether `now` is `was` with the new name wherever it had the old, and nothing else changed.
+pub spec fn Rename.turns(self, was: [Entry], now: [Entry]) -> Bool {
+  now.size == was.size and every at in 0..was.size {
+    now[at].id == was[at].id and @turns_event(was[at].event, now[at].event)
+  }
+}
+
+// Whether the event is one of the side's, and has the old name.
+pub spec fn Rename.touches(self, event: Event) -> Bool {
+  match event {
+    :team(_, :lineup(side, five)) => side == @side and five.has(@from)
+    :team(_, :substitution(side, entering, leaving)) =>
+      side == @side and (entering == @from or leaving == @from)
+    :team(_, :play(side, player, action)) =>
+      side == @side and (player == @from or (action is :made(_, some(passer)) and passer == @from))
+    :period(_) | :end => false
+  }
+}
+
 // Returns the game with the new name. That may not be legal, if the name was already in use.
 pub fn Rename.applied_to(self, game: [Entry]) -> List<Entry> {
+  claim if succeeds { @turns(game, result) }
+  claim if fails {
+    any entry in game {
+      entry.event is :team(_, :lineup(side, five)) and @has_both(side, five)
+    }
+  }
+
   var now = List<Entry>()
-  for entry in game {
+  for at, entry in game {
+    invariant @turns(game[..at], now)
+
     event = @event(entry.event) else {
       _ = box_score.recompute(now)  // If an earlier event is at fault too, that one is named.
       fail BothInLineup { rename: self, entry }
@@ -24,6 +86,11 @@ pub fn Rename.applied_to(self, game: [Entry]) -> List<Entry> {
 
 // Returns none for a lineup that has both names.
 fn Rename.event(self, event: Event) -> Event? {
+  claim match result {
+    some(next) => @turns_event(event, next)
+    none => event is :team(_, :lineup(side, five)) and @has_both(side, five)
+  }
+
   match event {
     :team(time, :lineup(side, five)) if side == @side =>
       :team(time, :lineup(side, try events.five_of(five.map(name => @name(name)))))
@@ -41,4 +108,14 @@ fn Rename.action(self, action: Action) -> Action {
 
 fn Rename.name(self, name: Name) -> Name {
   if name == @from { @to } else { name }
+}
+
+pub proof fn only_the_named_events_change(rename: Rename, was: [Entry], now: [Entry]) {
+  require rename.turns(was, now)
+  claim range_list(0, was.size).count(at => now[at] != was[at])
+    == was.count(entry => rename.touches(entry.event))
+
+  if was.size > 0 {
+    only_the_named_events_change(rename, was[..was.size - 1], now[..now.size - 1])
+  }
 }

@@ -13,8 +13,9 @@ import ./box_score { BoxScore, Illegal, is_legal, is_right }
 import ./changes { Change, NoSuchEvent, Request, can_replay, carries_out, gives_ids, replayed }
 import ./court { Court }
 import ./events { Entry, Id }
+import ./ids
 import ./log { Damaged }
-import ./renames { Rename }
+import ./renames { BothInLineup, Rename }
 
 pub const head_name = "head"
 
@@ -197,14 +198,90 @@ pub fn commit(folder: io.Folder, requests: [Request]) -> List<Change> {
 
 // Amends every event that names the player, as one commit, and returns how many those were.
 pub fn rename(folder: io.Folder, wanted: Rename) -> Size {
+  // It takes its turn, and writes in the same order as `commit`. One head commits all of it.
+  claim before read_head(_) { io.Folder.lock(shared: false) returned _ }
+  claim read_head.calls.size <= 1 and changes.amendments.calls.size <= 1
+  claim log.append.calls.size <= 1 and save_head.calls.size <= 1
+  claim before log.append(_, start, _) {
+    BoxScore.correct returned _
+      and last read_head(_) returned head
+      and (start == head.mark or start.generation == head.mark.generation + 1)
+  }
+
+  claim before save_head(_, head) { last log.append returned mark and head.mark == mark }
+  claim before log.remove_older(_, mark) {
+    last save_head(_, head) returned _ and head.mark == mark
+  }
+
+  claim if succeeds { io.Folder.save returned _ }
+
+  // If the folder was right, the new head is right for the renamed game, and no id is spent.
+  claim before save_head(_, head) {
+    last read_head(_) returned was
+      and last changes.amendments(_, _) returned batch
+      and last log.append(_, start, added) returned _
+      and head.next_id == was.next_id
+      and every past: [Change], logged: [Change] {
+        if was_found(folder, past, logged) {
+          head.stands_for(past + batch, if start == was.mark { logged + added } else { added })
+            and wanted.turns(replayed([], past), replayed([], past + batch))
+        }
+      }
+  }
+
+  // It counts the events that had the old name, and is refused if none did.
+  claim every past: [Change], logged: [Change] {
+    if was_found(folder, past, logged) {
+      count = replayed([], past).count(entry => wanted.touches(entry.event))
+      (if succeeds { result == count and count > 0 }) and if fails NoSuchPlayer(_) { count == 0 }
+    }
+  }
+
+  claim if fails NoSuchPlayer(_) or fails BothInLineup(_) or fails Illegal(_) {
+    log.append never called and save_head never called
+  }
+
   _lock = folder.lock(shared: false)
   var head = read_head(folder)
   was = log.read(folder, head.mark)
+  prove every past: [Change], logged: [Change] {
+    if was_found(folder, past, logged) { was == replayed([], past) and ids.has_distinct_ids(was) }
+  } by {
+    ids.no_two_events_share_an_id(past, head.next_id)
+  }
+
   now = wanted.applied_to(was)
   batch = changes.amendments(was, now)
+  proof renames.only_the_named_events_change(wanted, was, now)
   if batch.is_empty() { fail NoSuchPlayer { rename: wanted } }
+  prove every past: [Change], logged: [Change] {
+    if was_found(folder, past, logged) {
+      can_replay([], past + batch)
+        and replayed([], past + batch) == now
+        and gives_ids(past + batch, 1, head.next_id)
+    }
+  } by {
+    changes.join([], past, batch)
+    changes.join_ids(past, batch, 1, head.next_id, head.next_id)
+  }
+
   head.box.correct(was, now)
+  prove every past: [Change], logged: [Change] {
+    if was_found(folder, past, logged) { is_right(head.box, now) }
+  }
+
   head.mark = log_corrections(folder, head.mark, batch, now)
+  prove every past: [Change], logged: [Change] {
+    if was_found(folder, past, logged) {
+      last read_head(_) returned first
+        and last log.append(_, start, added) returned _
+        and head.mark.covers(if start == first.mark { logged + added } else { added })
+        and replayed([], if start == first.mark { logged + added } else { added }) == now
+    }
+  } by {
+    changes.join([], logged, batch)
+  }
+
   publish(folder, head)
   batch.size
 }

@@ -200,7 +200,7 @@ test "a refused rename changes no byte" {
   start_game(["home foul a", "home sub f for b"])
   files = saved_files()
   expect rename(folder(), Rename { ..a_to_f, side: :away }) fails NoSuchPlayer { .. }
-  expect rename(folder(), Rename { ..a_to_f, to: "b" }) fails renames.BothInLineup { .. }
+  expect rename(folder(), Rename { ..a_to_f, to: "b" }) fails BothInLineup { .. }
   expect rename(folder(), a_to_f) fails Illegal { .. }
   expect saved_files() == files
 }
