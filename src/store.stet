@@ -16,6 +16,7 @@ import ./events { Entry, Id }
 import ./ids
 import ./log { Damaged }
 import ./renames { BothInLineup, Rename }
+import ./same_people
 
 pub const head_name = "head"
 
@@ -237,6 +238,13 @@ pub fn rename(folder: io.Folder, wanted: Rename) -> Size {
     }
   }
 
+  // Otherwise it's only refused if the two names meet on the court.
+  claim every past: [Change], logged: [Change] {
+    if was_found(folder, past, logged) and (fails BothInLineup(_) or fails Illegal(_)) {
+      same_people.ever_meet(wanted, replayed([], past))
+    }
+  }
+
   claim if fails NoSuchPlayer(_) or fails BothInLineup(_) or fails Illegal(_) {
     log.append never called and save_head never called
   }
@@ -250,7 +258,14 @@ pub fn rename(folder: io.Folder, wanted: Rename) -> Size {
     ids.no_two_events_share_an_id(past, head.next_id)
   }
 
+  proof same_people.a_shared_lineup_is_a_meeting(wanted, was)
   now = wanted.applied_to(was)
+  prove if is_legal(Court {}, was) {
+    is_legal(Court {}, now) or same_people.ever_meet(wanted, was)
+  } by {
+    same_people.only_a_meeting_is_refused(wanted, was, now)
+  }
+
   batch = changes.amendments(was, now)
   proof renames.only_the_named_events_change(wanted, was, now)
   if batch.is_empty() { fail NoSuchPlayer { rename: wanted } }
