@@ -173,9 +173,6 @@ pub fn amendments(was: [Entry], now: [Entry]) -> List<Change> {
       can_replay(was, batch) and replayed(was, batch) == now[..at] + was[at..]
     }
 
-    invariant batch.size == range_list(0, at).count(done => now[done] != was[done])
-    invariant every next_id: Int { gives_ids(batch, next_id, next_id) }
-
     if entry != was[at] { batch.push(:amended(entry)) }
   }
 

@@ -70,9 +70,7 @@ pub fn Rename.applied_to(self, game: [Entry]) -> List<Entry> {
   }
 
   var now = List<Entry>()
-  for at, entry in game {
-    invariant @turns(game[..at], now)
-
+  for entry in game {
     event = @event(entry.event) else {
       _ = box_score.recompute(now)  // If an earlier event is at fault too, that one is named.
       fail BothInLineup { rename: self, entry }

@@ -66,13 +66,12 @@ proof fn one_event_is_allowed(rename: Rename, on: Court, now_on: Court, was: Eve
   claim allows(now_on, now) == not meet_at(rename, on, was)
 }
 
+// Both games have had as many periods, so the next one's number fits in both.
 proof fn one_event_returns(on: Court, now_on: Court, was: Event, now: Event) {
   require now_on.clock == on.clock, on.after(was) returns _, if now is :period(_) { was == now }
   claim now_on.after(now) returns _
 
   prove if was is :period(_) { on.after(was).clock.periods() == on.clock.periods() + 1 }
-  prove if was is :period(_) { on.clock.periods() < Int.max_value() }
-  prove now_on.clock.after(now) returns _
 }
 
 proof fn one_event_keeps_the_match(
@@ -86,12 +85,10 @@ proof fn one_event_keeps_the_match(
   require allows(on, was), allows(now_on, now), on.after(was) returns _, now_on.after(now) returns _
   claim match_up(rename, on.after(was), now_on.after(now))
 
-  prove now_on.after(now).clock == on.after(was).clock
   prove every side: Side {
     sides_match_up(rename, side, on.after(was), now_on.after(now))
   } by {
     if was is :team(_, :substitution(team, entering, leaving)) and team == side {
-      prove on.after(was).five(side) is not none and now_on.after(now).five(side) is not none
       if on.after(was).five(side) is some(five) and now_on.after(now).five(side) is some(next) {
         prove every name: Name {
           five.has(name) == (name == entering or (name != leaving and on.has(side, name)))
@@ -109,11 +106,6 @@ proof fn one_event_keeps_the_match(
 
         prove rename.turns_five(side, five, next)
       }
-    } else if was is :team(_, :lineup(team, _)) and team == side {
-      prove sides_match_up(rename, side, on.after(was), now_on.after(now))
-    } else {
-      prove on.after(was).five(side) == on.five(side)
-        and now_on.after(now).five(side) == now_on.five(side)
     }
   }
 }

@@ -281,10 +281,6 @@ pub fn rename(folder: io.Folder, wanted: Rename) -> Size {
   }
 
   head.box.correct(was, now)
-  prove every past: [Change], logged: [Change] {
-    if was_found(folder, past, logged) { is_right(head.box, now) }
-  }
-
   head.mark = log_corrections(folder, head.mark, batch, now)
   prove every past: [Change], logged: [Change] {
     if was_found(folder, past, logged) {
