@@ -114,7 +114,8 @@ same game take turns.
 counts again from the first changed event until, after the last, the same ten are on the court as
 before and the clock agrees. On a game of a million events, `add` took 5 ms, a correction 0.4 to 2 s,
 and `check` 0.8 s. With 125,000 periods, whose scores are all in `head`, `add` took 0.1 s. Each
-correction in a batch searches the game, so a thousand early ones took 14 s there.
+correction in a batch searches the game, so a thousand early ones took 14 s there. A rename is saved
+as a batch of amendments, but needs no searches, and one of 750,000 events took 1.5 s.
 
 ## What's proved, and what's tested
 Proved of the totals, for every game:
@@ -136,6 +137,8 @@ Proved of the totals, for every game:
 - The comparison that `check` makes finds nothing exactly when the game is legal, and the totals, the
   court and the clock are right.
 - The clock that's worked out for a game from before the clock is the one that its events leave.
+- Following an event, to find the next court and clock, never crashes, unless the event is a `period`
+  whose number would be 2^63.
 
 Proved of the store. Call a folder *right* if its log makes the same game as all the changes ever
 committed, its totals equal a recomputation of that game, and its ids were given in order from 1.
@@ -148,12 +151,24 @@ committed, its totals equal a recomputation of that game, and its ids were given
   share one. An amendment or a delete leaves nothing of the old event, and no change loses another.
 - The bytes written to `head` and to the log read back as the same totals and the same game.
 - A change reaches the log only once it's accepted, `head` is replaced only once the log is synced,
-  and a change is acknowledged only once `head` is saved. Only `new` and a commit write files.
+  and a change is acknowledged only once `head` is saved. Only `new` and a commit write files. A
+  rename is one commit.
 - A log is only written or cut at the end of its committed part. A file is only removed if it has
   the name of one of the game's earlier logs or of its next one, or is a log with nothing committed.
 - A command opens the game's folder once, and reaches every file through it. So renaming the folder
   meanwhile can't mix two games.
 - `add`, `players`, `lineups`, `score` and a batch of additions read the contents of no file but `head`.
+
+Proved of a rename, in a right folder:
+- The one `head` that it saves is right for the game with NEW wherever that side had OLD. Every event
+  keeps its id, place and time and all else that it says, and no id is spent. The count is of the
+  events that named OLD.
+- The score, the period scores and the clock stay as they were. So do the totals of the other side,
+  and of every player and lineup with neither name.
+- All of OLD's totals and minutes are added to NEW's, and none are left. The same goes for a lineup
+  with OLD and the same five with NEW. Nobody comes to assist their own basket.
+- It's refused if no event of that side names OLD, or if the two names are ever on the court together
+  or one comes on for the other, and for no other reason. A refused rename writes nothing.
 
 Those proofs stop at the calls that read and write files. Each is about one command, and takes it as
 given that the files hold what earlier commands wrote. They also assume the standard library's
@@ -163,15 +178,15 @@ Only tested:
 - That the files do hold that: that this order of writes survives failures, and that the lock keeps
   commands apart. A simulated disk tries a kill, a power cut and an error at each file operation,
   including those of compaction and recovery, with different changes after it, and with several
-  commands at once. A script kills the real program.
+  commands at once. A script kills the real program. Both include renames.
 - That a command goes through when the disk works, that damaged files are reported, and that a new
   log has the game's permissions.
 - Reading the files of a game from before the clock. The proofs of the store only cover such a game
   once a compaction has rewritten its log. Two games that the older program saved are in
   test/old_games/.
 - Reading commands and printing, including times, the wording of acknowledgments, and which event a
-  refusal names. Random games and corrections, with and without a clock, go through every command.
-  After each change the answer, the events, the totals and the score are compared with a plain model,
-  which also checks each shot's points.
+  refusal names. Random games, corrections and renames, with and without a clock, go through every
+  command. The answer, the events, the totals and the score are compared with a plain model, which
+  also checks each shot's points.
 
 Checked at run time: the files' checksums, whenever they're read.
