@@ -602,7 +602,21 @@ test "so does every rename, among the other changes" (seed: u32, with_clock: Boo
       }
 
       rng.shuffle(edit names)
-      expect_same_rename(edit expected, ["home", "away"][rng.below(2)], names[0], names[1])
+      side = ["home", "away"][rng.below(2)]
+      expect_same_rename(edit expected, side, names[0], names[1])
+
+      // Two names that are picked at random can seldom be joined, so give them a stint each.
+      if rng.below(3) == 0
+          and model.replay(expected.lines).on_court[side].first() is some(resting) {
+        batch: List<Text> = names[2..4].flat_map(name => [
+          "add {side} sub {name} for {resting}",
+          "add {side} made {name} {1 + rng.below(3)}",
+          "add {side} sub {resting} for {name}",
+        ])
+        expect run_command("game apply", input: batch.join("\n") + "\n")
+          == answer_of(edit expected, batch)
+        expect_same_rename(edit expected, side, names[2], names[3])
+      }
     }
   })
 }
