@@ -137,8 +137,8 @@ Proved of the totals, for every game:
 - The comparison that `check` makes finds nothing exactly when the game is legal, and the totals, the
   court and the clock are right.
 - The clock that's worked out for a game from before the clock is the one that its events leave.
-- Following an event, to find the next court and clock, never crashes, unless the event is a `period`
-  whose number would be 2^63.
+- Following an event, to find the next court and clock, never crashes for any event but `period`. That
+  can only crash at its check for running out of period numbers.
 
 Proved of the store. Call a folder *right* if its log makes the same game as all the changes ever
 committed, its totals equal a recomputation of that game, and its ids were given in order from 1.
