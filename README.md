@@ -75,7 +75,7 @@ lineups who were on the court just before.
 A game needn't have a clock, and can be given one later by corrections:
 
     boxscore final insert 3 period 10:00
-    boxscore final amend 5 6:42 home sub Gia for Ann
+    boxscore final amend 5 6:42 home sub Gina for Ann
     boxscore final add end
     boxscore final score
 
