@@ -118,75 +118,75 @@ correction in a batch searches the game, so a thousand early ones took 14 s ther
 as a batch of amendments, but needs no searches, and one of 750,000 events took 1.5 s.
 
 ## What's proved, and what's tested
-Proved of the totals, for every game:
-- If the totals equal a full recomputation, they still do after any addition or correction. That
-  includes the minutes, the period scores and the clock. What each event is worth is defined in
-  src/stats.stet.
-- From such totals, a new version of the game is accepted exactly when every play and assist is by
-  someone on the court, with both lineups known, every substitution swaps a player who is on for
-  one who is off, and it keeps the clock's four rules above. A refusal leaves the totals alone.
-- In such a game, no event changes a total of a player who is off the court, or of a lineup that has
-  one. A basket counts as points scored or allowed for each side's five on the court, and no total
-  is negative.
-- Time never runs backward. The seconds up to an event go to each player who was on the court just
-  before it and to their lineups, and to no other. A basket counts in the latest period to have
-  begun, and nothing else changes a period's score.
-- Each side's lineup minutes add up exactly to the time that has run, which is the periods' lengths
-  less what's left of the last. Its players' minutes add up to five times that. Its total is what
-  its baskets are worth, and so is the sum of its period scores, if there's a period.
-- The comparison that `check` makes finds nothing exactly when the game is legal, and the totals, the
-  court and the clock are right.
-- The clock that's worked out for a game from before the clock is the one that its events leave.
-- Following an event, to find the next court and clock, never crashes for any event but `period`. That
-  can only crash at its check for running out of period numbers.
+The proofs cover one command at a time. They take it as given that the game was sound when the command
+began, and that its files hold what earlier commands wrote. A game is *sound* if its log gives the
+events that all its committed changes would leave, its saved totals equal a full recomputation of
+those, and its ids were given in order from 1. They also assume the standard library's claims, and
+Stet's model of a Map.
 
-Proved of the store. Call a folder *right* if its log makes the same game as all the changes ever
-committed, its totals equal a recomputation of that game, and its ids were given in order from 1.
-- A new game's `head` is right. If a commit finds the folder right, the `head` that it saves is right
-  for the earlier changes followed by the ones that were asked for, and for the log as it has written
-  it. That holds whether it appends or compacts.
-- In a right folder, a batch is only refused if it names a missing event or leaves an illegal game.
-  A refused batch writes nothing.
-- When ids are given in order, none is given twice, even after a delete, and no two events of a game
-  share one. An amendment or a delete leaves nothing of the old event, and no change loses another.
-- The bytes written to `head` and to the log read back as the same totals and the same game.
-- A change reaches the log only once it's accepted, `head` is replaced only once the log is synced,
-  and a change is acknowledged only once `head` is saved. Only `new` and a commit write files. A
-  rename is one commit.
-- A log is only written or cut at the end of its committed part. A file is only removed if it has
-  the name of one of the game's earlier logs or of its next one, or is a log with nothing committed.
+Proved of the totals:
+- After any addition or correction, they still equal a full recomputation. That includes the minutes,
+  the period scores and the clock. What each event is worth is defined in src/stats.stet.
+- A change is accepted exactly when the game that it leaves is *legal*: every play and assist is by
+  someone on the court, with both lineups known; every substitution swaps a player who is on for one
+  who is off; and the clock's four rules above are kept. A refusal leaves the totals alone.
+- No event changes a total of a player who is off the court, or of a lineup that has one. A basket
+  counts as points scored or allowed for each side's five on the court. No total is negative.
+- Time never runs backward. The seconds up to an event go to each player who was on the court just
+  before it and to their lineups, and to no other.
+- A basket counts in the latest period to have begun, and nothing else changes a period's score.
+- Each side's lineup minutes add up exactly to the time that has run, which is the periods' lengths
+  less what's left of the last. Its players' minutes add up to five times that.
+- A side's total is what its baskets are worth. If there's a period, its period scores add up to that.
+- The comparison that `check` makes finds nothing exactly when the game is legal, and the saved
+  totals, court and clock match the events. This one holds even if the game isn't sound.
+- A game that was saved before there was a clock gets the clock that its events would leave.
+- Working out who is on the court and what the clock reads after an event never crashes, unless the
+  event is a `period` and the period numbers have run out. No command as a whole is proved not to crash.
+
+Proved of saving a change:
+- A new game is sound. A change leaves it sound, with just the edits that were asked for, even if it
+  compacts the log.
+- A change or a batch is only refused if it names a missing event or leaves an illegal game, and
+  then nothing is written.
+- No id is given twice, even after a delete, and no two events of a game share one.
+- An amendment or a delete leaves nothing of the old event in the game, and loses no other event.
+- The bytes written to `head` and to the log read back as the same totals and the same events.
+- A change is accepted, then synced to the log, then committed by saving `head`, and only then
+  acknowledged. Only `new` and changes write files.
+- A log is only written or cut at the end of its committed part.
+- Your own files are left alone, unless they're named like a log. If the log is `events.N` when a
+  change begins, it can only remove `events.0` to `events.N+2`, and never the log that holds the
+  committed events. That's one name more than "Limits" gives: see REVIEWS.md.
 - A command opens the game's folder once, and reaches every file through it. So renaming the folder
   meanwhile can't mix two games.
 - `add`, `players`, `lineups`, `score` and a batch of additions read the contents of no file but `head`.
 
-Proved of a rename, in a right folder:
-- The one `head` that it saves is right for the game with NEW wherever that side had OLD. Every event
-  keeps its id, place and time and all else that it says, and no id is spent. The count is of the
-  events that named OLD.
+Proved of renaming a player:
+- It's saved as one change, which leaves the game sound, with NEW wherever that side had OLD. Every
+  event keeps its id, place and time and all else that it says, and no id is spent. The count is of
+  the events that named OLD.
 - The score, the period scores and the clock stay as they were. So do the totals of the other side,
   and of every player and lineup with neither name.
 - All of OLD's totals and minutes are added to NEW's, and none are left. The same goes for a lineup
   with OLD and the same five with NEW. Nobody comes to assist their own basket.
 - It's refused if no event of that side names OLD, or if the two names are ever on the court together
-  or one comes on for the other, and for no other reason. A refused rename writes nothing.
-
-Those proofs stop at the calls that read and write files. Each is about one command, and takes it as
-given that the files hold what earlier commands wrote. They also assume the standard library's
-claims, and Stet's model of a Map.
+  or one is substituted for the other, and for no other reason. A refused rename writes nothing.
 
 Only tested:
-- That the files do hold that: that this order of writes survives failures, and that the lock keeps
-  commands apart. A simulated disk tries a kill, a power cut and an error at each file operation,
-  including those of compaction and recovery, with different changes after it, and with several
-  commands at once. A script kills the real program. Both include renames.
+- That a change or a rename survives a kill, a power cut or a disk error whole or not at all, that an
+  acknowledged one is never lost, and that commands at once take turns. Only the order of the writes
+  is proved. A simulated disk tries each failure at each file operation, including those of compaction
+  and recovery, with different changes after it, and with several commands at once. A script kills
+  the real program.
 - That a command goes through when the disk works, that damaged files are reported, and that a new
   log has the game's permissions.
-- Reading the files of a game from before the clock. The proofs of the store only cover such a game
-  once a compaction has rewritten its log. Two games that the older program saved are in
+- Reading the files of a game from before the clock. What's proved of saving and renaming only covers
+  such a game once a compaction has rewritten its log. Two games that the older program saved are in
   test/old_games/.
-- Reading commands and printing, including times, the wording of acknowledgments, and which event a
-  refusal names. Random games, corrections and renames, with and without a clock, go through every
-  command. The answer, the events, the totals and the score are compared with a plain model, which
-  also checks each shot's points.
+- That what you type is read as the change that you meant, and that the right figures are printed. That
+  includes times, the tables, acknowledgments, exit codes, and which event a refusal names. Random
+  games, corrections and renames, with and without a clock, go through every command. The answer, the
+  events, the totals and the score are compared with a plain model, which also checks each shot's points.
 
 Checked at run time: the files' checksums, whenever they're read.
