@@ -57,3 +57,38 @@ These gaps are named or look deliberate. I saw each one, and each could hurt a s
   aren't UTF-8, and a name of 30 MB. The edges of a time, and CR LF in a batch.
 - Renames in a game of a million events took about 2 s, and no command took a second with 100,000
   lineups. A batch that amends every event is still quadratic: 5 ms for 600, and 17 s for 100,000.
+
+## 2027-01-06, at c29eaf3 (the same code, where the review above didn't look)
+I found no new bug. Bug 1 above is still open: its input still deletes `events.2`.
+
+### For the owner to decide
+These are in addition to those above. None breaks a written rule, but I saw each one.
+- **Amending an event without its time drops the time, and moves the minutes.** Take both lineups,
+  `period 10:00`, `4:00 home sub Fay for Ann` and `end`. Then `amend 4 home sub Gia for Ann` prints only
+  `amended 4`. Gia has 10:00, Ann's 6:00 is gone, and no command shows the old time. Should it say so?
+- **A whole, real copy can be unusable if it's taken during the game.** Copy `events.0`, `add` an
+  event, and then copy `head`. The copy's `score` works, but `events` and `add` call it damaged, and
+  none of its events can be listed. With `add` in a loop on 200,000 events, 99 of 100 copies by `tar`
+  were damaged, and none under `flock -s GAME tar …`. Should "Limits" say to copy between commands?
+- **A comment in a batch can become a player, or hide a change.** `add home lineup Ann Bea Cy Di
+  #starters` is a name short, but is accepted with `#starters` as the fifth. A lone CR doesn't end a
+  line, so `printf '# q1\radd home foul Ann\r\n' | boxscore g apply` records nothing, and exits with 0.
+
+### What I tried
+- A later `add`, an `insert`, and a `delete` and a batch that compact, each in a folder with the
+  leftovers of an unfinished change. At their file calls I sent KILL, INT and HUP, and injected seven
+  errors, among them no permission, a read-only disk, a quota and no locks (2,330 runs). I also cut
+  their writes short by every file size limit that they could reach (1,966 runs). Each left all of the
+  change or none, in keeping with its exit code, and the next `add` cleared away what remained.
+- A flipped bit in each byte of `head` and of the log, and each cut to every shorter length (1,460
+  runs). No wrong figure was printed, and no correction went ahead. Also a missing `head`, another
+  game's `head`, a pipe in place of either file, and a backup restored over a later log.
+- The order of the built program's syncs in a compaction, and in a `new` of nested folders that's
+  killed and repeated. Where syncing a folder fails with EINVAL, changes go through. With EOPNOTSUPP,
+  a first `add` or a compaction exits with 3 and loses nothing.
+- Thirty odd paths for GAME, such as `link/../g` and bytes that aren't UTF-8; ids such as `010`, `1e1`
+  and 2^63; names that look like options; a batch that deletes an event twice; a game from the
+  first release (6f7fd26) that was compacted, then given a clock and renamed.
+- `add` against up to eight readers in a loop. It took at most 15 ms on 600 events, and 2 s against
+  four on a million.
+- I didn't cut the power, use a network disk, or run as another user. The errors above were injected.
