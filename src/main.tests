@@ -958,3 +958,31 @@ test "a change stays with one game, though its folder is renamed or its link is 
     expect after[1 - changed] == before[1 - changed]
   })
 }
+
+fn warned(stdout: Str, warning: Str) -> CommandResult {
+  CommandResult { stdout, stderr: "boxscore: {warning}\n" }
+}
+
+fn in_the_way(name: Str) -> Text { "the log wasn't compacted, because {name} is in the way" }
+
+// With these, each rename of a compacts the log.
+const many_rebounds: List<Text> = List.filled(log.max_corrections, "home rebound a")
+
+test "a backup that's in the way of a compaction is kept, and named until it's moved"
+    with scenarios {
+  with_game(many_rebounds, () => {
+    (name, inside) = each(("events.2", ""), ("events.3", ""), ("events.2", "/backup.txt"))
+    write_file("game/{name}{inside}", "mine")
+    if name == "events.3" { _ = ok("apply", "amend 3 home rebound a\n".repeat(65)) }
+    expect run_command("game rename home a q")
+      == warned("renamed a to q in 65 events\n", in_the_way(name))
+    expect ok("add home foul q") == "added 67\n"
+    expect run_command("game delete 3") == warned("deleted 3\n", in_the_way(name))
+    expect read_file_bytes("game/{name}{inside}") == "mine".bytes
+
+    meanwhile(() => io.rename("game/{name}", "backup"))
+    expect ok("delete 4") == "deleted 4\n"
+    expect read_file_bytes("game/events.{if name == "events.3" { 2 } else { 1 }}") is not none
+    expect ok("check") == "ok: the views equal a recomputation from 65 events\n"
+  })
+}
