@@ -46,6 +46,11 @@ pub fn generation_of(name: Str) -> Size? {
   if name == file_name(generation) { generation } else { none }
 }
 
+// Whether the name is the game's: that of its log, of an earlier one or of the next.
+pub spec fn Mark.owns(self, name: Str) -> Bool {
+  generation_of(name) is some(generation) and generation <= @generation + 1
+}
+
 fn Mark.damage(self) -> Damaged { Damaged { file: file_name(@generation) } }
 
 // Clears away what was never committed, writes changes after the mark, and returns the mark that

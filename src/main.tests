@@ -986,3 +986,68 @@ test "a backup that's in the way of a compaction is kept, and named until it's m
     expect ok("check") == "ok: the views equal a recomputation from 65 events\n"
   })
 }
+
+// A scorekeeper's own file, by how far its number is past the last of the game's names.
+data Backup { distance: Distance, is_folder: Bool }
+
+type Distance = Int where 1 <= it <= 3
+
+// Returns the path of the file, which is also what it holds.
+fn Backup.make(self) -> Text {
+  name = "game/events.{saved_head().mark.generation + 1 + @distance}"
+  path = if @is_folder { "{name}/notes" } else { name }
+  meanwhile(() => io.Folder.open_to_edit(".").remove_tree(name))
+  write_file(path, path)
+  path
+}
+
+type Chore = back_up(Backup) | discard_backups | change(Work)
+
+table Work    | arguments: Str        | times: Size {
+  add         | "add home foul b"     | 0
+  correct     | "amend 3 home foul b" | 0
+  compact     | "apply"               | 65
+  rename      | "rename home a q"     | 0
+  rename_back | "rename home q a"     | 0
+}
+
+fn Work.run(self) -> CommandResult {
+  run_command("game {@arguments}", input: "amend 3 home foul b\n".repeat(@times))
+}
+
+test "no run of changes touches a file whose name was free when it was made" (chores: [Chore])
+    with scenarios {
+  set_time_limit(120s)
+  with_game([], () => {
+    _ = ok("apply", many_rebounds.map(line => "add {line}\n").join(""))
+    var mine = List<Text>()
+    for chore in chores {
+      match chore {
+        :back_up(backup) => {
+          mine.push_unique(backup.make())
+          mine.retain(path => read_file_bytes(path) is not none)  // It may have replaced another.
+        }
+        :discard_backups => while mine.pop() is some(path) {
+          meanwhile(() => io.Folder.open_to_edit(".").remove_tree(path.trim_suffix("/notes")))
+        }
+        :change(work) => {
+          outcome = work.run()
+          expect outcome.exit_code == 0 or outcome.stderr.contains("no home event names")
+        }
+      }
+
+      for path in mine { expect read_file_bytes(path) == path.bytes }
+    }
+  })
+}
+
+test "whatever fails, such a file outlasts the compactions that reach it" with scenarios {
+  set_time_limit(120s)
+  with_game(first_plays, () => {
+    path = Backup { distance: each(1, 2), is_folder: false }.make()
+    _ = simulate(() => [Work.compact.run(), Work.compact.run()])
+    expect Work.add.run().exit_code == 0 and Work.compact.run().exit_code == 0
+    expect read_file_bytes(path) == path.bytes
+    expect ok("check") == "ok: the views equal a recomputation from 6 events\n"
+  })
+}

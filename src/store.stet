@@ -147,6 +147,9 @@ pub fn commit(folder: io.Folder, requests: [Request]) -> List<Change> {
     last save_head(_, head) returned _ and head.mark == mark
   }
 
+  // It only removes what was the game's when it began.
+  claim before log.remove_log(_, name) { last read_head(_) returned head and head.mark.owns(name) }
+
   // A change is only written once the box score has accepted it.
   claim before log.append(_, _, _) { BoxScore.record returned _ or BoxScore.correct returned _ }
 
@@ -215,6 +218,7 @@ pub fn rename(folder: io.Folder, wanted: Rename) -> Size {
   }
 
   claim if succeeds { io.Folder.save returned _ }
+  claim before log.remove_log(_, name) { last read_head(_) returned head and head.mark.owns(name) }
 
   // If the folder was right, the new head is right for the renamed game, and no id is spent.
   claim before save_head(_, head) {
