@@ -21,6 +21,7 @@
 9. A rename changes only names. Every event keeps its id, place and time, and the score, the clock
    and the other side's totals stay as they were.
 10. Even if it's killed, a rename changes all of its events or none.
+11. No run of changes ever removes or alters a file of mine whose name was free when I made it.
 
 ## Other rules that a user would notice
 - Names are compared exactly as they're typed. The same name on both sides is two players.
@@ -56,6 +57,8 @@
   short or missing. `events`, `check` and corrections notice the rest.
 - Files that don't have one of the game's names are left alone. But a folder that has any `events.N`
   and no `head` is taken for a damaged game, so `new` refuses it.
+- A compaction takes the name `events.N+2` when it finds it unused, just before it writes. A file that's
+  given that name while the compaction runs counts as made after it, if it succeeds.
 - A new log gets the permissions of the one that it replaces, or of `head` if that one was empty or
   there was none.
 - If a replaced log can't be removed, the change still succeeds, with a warning.

@@ -91,6 +91,15 @@ reading. A change is refused, naming the first event at fault, if in the game th
 - an `end`, or an event with a time, is outside a period;
 - a play is outside a period, and the game has any period.
 
+## Warnings
+A warning is one line on standard error, given only once the change is saved. Standard output and the
+exit code are as they would be without it.
+
+    boxscore: the log wasn't compacted, because events.2 is in the way
+
+Compacting `events.N` would make the name `events.N+2` the game's, and a file or folder of yours has
+it. Every correction and rename warns until you move it, and the next one then compacts the log.
+
 ## Limits
 - `add` doesn't read the log, so it acknowledges an event even if the log is damaged in the middle.
   No command salvages such a log.
@@ -99,7 +108,8 @@ reading. A change is refused, naming the first event at fault, if in the game th
   passes `check`, and the next change erases the later events. A copy made of hard links (`cp -al`)
   shares its log, so changing both games damages one.
 - If the log is `events.N`, the names `events.0` to `events.N+1` belong to the game, and a change
-  removes all but the log. So don't give a backup one of those names.
+  removes all but the log. So don't give a backup one of those names. `head` and its draft,
+  `.head.*.saving~`, are the game's too. Every other name is free.
 - Games from before the clock still open. But once this version has made or changed a game, the
   older program reports it as damaged.
 

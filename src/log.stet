@@ -56,7 +56,13 @@ fn Mark.damage(self) -> Damaged { Damaged { file: file_name(@generation) } }
 // Clears away what was never committed, writes changes after the mark, and returns the mark that
 // would commit them. If the mark commits nothing, its file is made afresh, with the permissions of
 // the file `like`.
-pub fn append(folder: io.Folder, mark: Mark, added: [Change], like: Str) -> Mark {
+pub fn append(
+  folder: io.Folder,
+  mark: Mark,
+  added: [Change],
+  like: Str,
+  is_compaction: Bool = false,
+) -> Mark {
   // The mark's file is left with its committed part, and then the records of the changes.
   spec name = folder.name_of(file_name(mark.generation))
   claim before io.File.resize(file, size) {
@@ -78,8 +84,9 @@ pub fn append(folder: io.Folder, mark: Mark, added: [Change], like: Str) -> Mark
   claim before io.Folder.create_new(_, _, replacing) { replacing == like }
 
   // It removes only what an unfinished compaction could have left, or a log with nothing committed.
+  // During a compaction, the name after the mark's isn't the game's yet.
   claim before remove_log(_, log_name) {
-    log_name == file_name(mark.generation + 1)
+    (log_name == file_name(mark.generation + 1) and not is_compaction)
       or (log_name == file_name(mark.generation) and mark.size == 0)
   }
 
@@ -111,7 +118,10 @@ pub fn append(folder: io.Folder, mark: Mark, added: [Change], like: Str) -> Mark
   size = file.size()
   if size < mark.size { fail mark.damage() }
   if size > mark.size { file.resize(mark.size) }
-  remove_logs(folder, generation => generation == mark.generation + 1)
+  if not is_compaction {
+    remove_logs(folder, generation => generation == mark.generation + 1)
+  }
+
   file.write_at(mark.size, records)
   file.sync()
   Mark {
@@ -133,6 +143,12 @@ pub fn Mark.corrections_with(self, added: [Change]) -> Size {
   @corrections + added.count(change => change is not :added(_))
 }
 
+// A compaction makes one more name the game's. Returns that name if something already has it.
+pub fn obstacle_to_compaction(folder: io.Folder, mark: Mark) -> Text? {
+  name = file_name(mark.generation + 2)
+  if folder.exists(name) { name } else { none }
+}
+
 // Writes the game as it stands to the next generation's file, and returns the mark that would
 // commit that. The old file is left alone, since it's the committed one until then. The new one
 // gets its permissions, or those of the file `like` if the mark commits nothing.
@@ -145,7 +161,13 @@ pub fn compact(folder: io.Folder, mark: Mark, game: [Entry], like: Str) -> Mark 
   }
 
   replaced = if mark.size == 0 { "{like}" } else { file_name(mark.generation) }
-  append(folder, Mark { generation: mark.generation + 1 }, changes.additions(game), like: replaced)
+  append(
+    folder,
+    Mark { generation: mark.generation + 1 },
+    changes.additions(game),
+    like: replaced,
+    is_compaction: true,
+  )
 }
 
 // Removes the logs that compactions have replaced.

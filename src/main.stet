@@ -11,6 +11,7 @@ import ./notation { BadLine, Mistake }
 import ./renames { BothInLineup }
 import ./report
 import ./store { NoSuchPlayer, Unconfirmed, WrongFolder }
+import ./warnings { Warning }
 
 // These are all the ways in which the program touches a file. Only two of them can get at a file's
 // contents, `log.read` and `io.Folder.read`, and `run` says when each is used.
@@ -21,6 +22,7 @@ claim never uses files except [
   io.Folder.open_to_read,
   io.Folder.read,
   io.Folder.list_names,
+  io.Folder.exists,
   io.Folder.lock,
   io.Folder.open_to_write,
   io.Folder.create_new,
@@ -92,18 +94,30 @@ fn commit(folder: io.Folder, requests: [Request]) -> Text {
   // Only what the store has committed is acknowledged.
   claim store.commit.calls.size <= 1
   claim if succeeds {
-    last store.commit(_, requests) returned batch and result == report.acknowledgments(batch)
+    last store.commit(_, requests) returned saved and result == report.acknowledgments(saved.batch)
   }
 
-  report.acknowledgments(store.commit(folder, requests))
+  saved = store.commit(folder, requests)
+  warn(saved.warnings)
+  report.acknowledgments(saved.batch)
 }
 
 fn rename(folder: io.Folder, wanted: renames.Rename) -> Text {
   claim if succeeds {
-    last store.rename(_, wanted) returned count and result == report.renamed(wanted, count)
+    last store.rename(_, wanted) returned saved
+      and result == report.renamed(wanted, saved.batch.size)
   }
 
-  report.renamed(wanted, store.rename(folder, wanted))
+  saved = store.rename(folder, wanted)
+  warn(saved.warnings)
+  report.renamed(wanted, saved.batch.size)
+}
+
+// This comes before the acknowledgment, so that losing the output doesn't lose a warning.
+fn warn(to_tell: [Warning]) {
+  for warning in to_tell {
+    Log.line("boxscore: {system.unquoted_line(report.warning_text(warning))}")
+  }
 }
 
 data Mismatch { findings: List<Finding> }

@@ -8,6 +8,7 @@ import ./notation { event_text, time_text }
 import ./renames { BothInLineup, Rename }
 import ./stats { Subject }
 import ./views { Views }
+import ./warnings { Warning }
 
 pub fn acknowledgments(batch: [Change]) -> Text {
   batch
@@ -22,6 +23,12 @@ pub fn acknowledgments(batch: [Change]) -> Text {
 
 pub fn renamed(rename: Rename, count: Size) -> Text {
   "renamed {rename.from} to {rename.to} in {count} {if count == 1 { "event" } else { "events" }}\n"
+}
+
+pub fn warning_text(warning: Warning) -> Text {
+  match warning {
+    :not_compacted(obstacle) => "the log wasn't compacted, because {obstacle} is in the way"
+  }
 }
 
 pub fn play_by_play(game: [Entry]) -> Text {

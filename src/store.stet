@@ -17,6 +17,7 @@ import ./ids
 import ./log { Damaged }
 import ./renames { BothInLineup, Rename }
 import ./same_people
+import ./warnings { Warning }
 
 pub const head_name = "head"
 
@@ -42,6 +43,13 @@ spec fn was_found(folder: io.Folder, past: [Change], logged: [Change]) -> Bool {
     and log.holds(folder, head.mark, logged)
 }
 
+// Whether nothing was found under any name that the new mark adds to the game's.
+spec fn takes_only_free_names(was: log.Mark, now: log.Mark) -> Bool {
+  every name: Text {
+    if now.owns(name) and not was.owns(name) { last io.Folder.exists(_, name) returned false }
+  }
+}
+
 pub type WrongFolder = holds_no_game | holds_a_game
 
 // No event of the side has the name that was to be changed.
@@ -49,6 +57,9 @@ pub data NoSuchPlayer { rename: Rename }
 
 // The disk failed while the head was being replaced, so either head may be in place.
 pub data Unconfirmed { error: io.Error }
+
+// Changes that are on the disk.
+pub data Saved { batch: List<Change>, warnings: List<Warning> }
 
 // A game's events and its saved box score, as of one commit.
 pub data Snapshot { game: List<Entry>, box: BoxScore }
@@ -93,7 +104,7 @@ pub fn read_snapshot(folder: io.Folder) -> Snapshot {
 
 // Makes all of the changes or none, and returns them once they're on the disk. Only the game that
 // they leave has to be legal, so a substitution can be corrected along with the plays that follow.
-pub fn commit(folder: io.Folder, requests: [Request]) -> List<Change> {
+pub fn commit(folder: io.Folder, requests: [Request]) -> Saved {
   // Nothing is acknowledged until it's committed, or committed until it's in the log.
   claim if succeeds { io.Folder.save returned _ }
   claim before save_head(_, head) { last log.append returned mark and head.mark == mark }
@@ -125,8 +136,11 @@ pub fn commit(folder: io.Folder, requests: [Request]) -> List<Change> {
   }
 
   // The changes that it reports are those, and they're the ones that were asked for.
-  claim if succeeds { last changes.number(_, _) returned batch and result == batch }
-  claim if succeeds { carries_out(result, requests) }
+  claim if succeeds {
+    last changes.number(_, _) returned batch and result.batch == batch
+  }
+
+  claim if succeeds { carries_out(result.batch, requests) }
 
   // They're only refused if they name a missing event or leave an illegal game, and then nothing is
   // written.
@@ -147,8 +161,11 @@ pub fn commit(folder: io.Folder, requests: [Request]) -> List<Change> {
     last save_head(_, head) returned _ and head.mark == mark
   }
 
-  // It only removes what was the game's when it began.
+  // It only removes what was the game's when it began, and leaves the next change nothing more.
   claim before log.remove_log(_, name) { last read_head(_) returned head and head.mark.owns(name) }
+  claim before save_head(_, head) {
+    last read_head(_) returned was and takes_only_free_names(was.mark, head.mark)
+  }
 
   // A change is only written once the box score has accepted it.
   claim before log.append(_, _, _) { BoxScore.record returned _ or BoxScore.correct returned _ }
@@ -171,6 +188,7 @@ pub fn commit(folder: io.Folder, requests: [Request]) -> List<Change> {
     if gives_ids(past, 1, first_id) { changes.join_ids(past, batch, 1, first_id, head.next_id) }
   }
 
+  var to_tell = List<Warning>()
   if requests.all(request => request is :add(_)) {
     entries = changes.added_entries(batch)
     prove every past: [Change] { replayed([], past + batch) == replayed([], past) + entries }
@@ -193,15 +211,15 @@ pub fn commit(folder: io.Folder, requests: [Request]) -> List<Change> {
       if was_found(folder, past, logged) { is_right(head.box, replayed([], past + batch)) }
     }
 
-    head.mark = log_corrections(folder, head.mark, batch, now)
+    head.mark = log_corrections(folder, head.mark, batch, now, edit to_tell)
   }
 
   publish(folder, head)
-  batch
+  Saved { batch, warnings: to_tell }
 }
 
-// Amends every event that names the player, as one commit, and returns how many those were.
-pub fn rename(folder: io.Folder, wanted: Rename) -> Size {
+// Amends every event that names the player, as one commit.
+pub fn rename(folder: io.Folder, wanted: Rename) -> Saved {
   // It takes its turn, and writes in the same order as `commit`. One head commits all of it.
   claim before read_head(_) { io.Folder.lock(shared: false) returned _ }
   claim read_head.calls.size <= 1 and changes.amendments.calls.size <= 1
@@ -219,6 +237,9 @@ pub fn rename(folder: io.Folder, wanted: Rename) -> Size {
 
   claim if succeeds { io.Folder.save returned _ }
   claim before log.remove_log(_, name) { last read_head(_) returned head and head.mark.owns(name) }
+  claim before save_head(_, head) {
+    last read_head(_) returned was and takes_only_free_names(was.mark, head.mark)
+  }
 
   // If the folder was right, the new head is right for the renamed game, and no id is spent.
   claim before save_head(_, head) {
@@ -238,7 +259,8 @@ pub fn rename(folder: io.Folder, wanted: Rename) -> Size {
   claim every past: [Change], logged: [Change] {
     if was_found(folder, past, logged) {
       count = replayed([], past).count(entry => wanted.touches(entry.event))
-      (if succeeds { result == count and count > 0 }) and if fails NoSuchPlayer(_) { count == 0 }
+      (if succeeds { result.batch.size == count and count > 0 })
+        and if fails NoSuchPlayer(_) { count == 0 }
     }
   }
 
@@ -285,7 +307,8 @@ pub fn rename(folder: io.Folder, wanted: Rename) -> Size {
   }
 
   head.box.correct(was, now)
-  head.mark = log_corrections(folder, head.mark, batch, now)
+  var to_tell = List<Warning>()
+  head.mark = log_corrections(folder, head.mark, batch, now, edit to_tell)
   prove every past: [Change], logged: [Change] {
     if was_found(folder, past, logged) {
       last read_head(_) returned first
@@ -298,16 +321,25 @@ pub fn rename(folder: io.Folder, wanted: Rename) -> Size {
   }
 
   publish(folder, head)
-  batch.size
+  Saved { batch, warnings: to_tell }
 }
 
 // Writes a batch that leaves the game `now`, and returns the mark that would commit it.
-fn log_corrections(folder: io.Folder, mark: log.Mark, batch: [Change], now: [Entry]) -> log.Mark {
+fn log_corrections(
+  folder: io.Folder,
+  mark: log.Mark,
+  batch: [Change],
+  now: [Entry],
+  edit to_tell: List<Warning>,
+) -> log.Mark {
   if mark.corrections_with(batch) > log.max_corrections {
-    log.compact(folder, mark, now, like: head_name)
-  } else {
-    log.append(folder, mark, batch, like: head_name)
+    match log.obstacle_to_compaction(folder, mark) {
+      some(name) => to_tell.push(:not_compacted(name))
+      none => return log.compact(folder, mark, now, like: head_name)
+    }
   }
+
+  log.append(folder, mark, batch, like: head_name)
 }
 
 // Commits what the head covers.

@@ -108,7 +108,7 @@ test "a log with many corrections is replaced by one with just the events" {
   expect io.read("game/events.1").size == game.sum(entry => bytes.encode(Change.added(entry)).size)
 
   // The deleted event's id is still spent.
-  expect commit(folder(), [:add(event("home foul a"))]) is [:added(Entry { id: 5, .. })]
+  expect commit(folder(), [:add(event("home foul a"))]).batch is [:added(Entry { id: 5, .. })]
 }
 
 test "a game with every event deleted can be compacted and played on" {
@@ -188,7 +188,7 @@ const a_to_f = Rename { side: :home, from: "a", to: "f" }
 test "a rename is logged as amendments, and compacts the log if they're too many" {
   (fouls, kept) = each((log.max_corrections - 1, "events.0"), (log.max_corrections, "events.1"))
   start_game(List.filled(fouls, "home foul a") + ["home foul b"])
-  expect rename(folder(), a_to_f) == fouls + 1
+  expect rename(folder(), a_to_f).batch.size == fouls + 1
   expect io.list_names("game") == [kept, "head"]
 
   var game = game_of(List.filled(fouls, "home foul f") + ["home foul b"])
