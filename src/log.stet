@@ -8,7 +8,7 @@ import io
 import ./changes { Change, can_replay, replayed }
 import ./events { Entry }
 
-// Reading a log searches the game once for each correction, so it's compacted past this many.
+// Reading a log may search the game once for each correction, so it's compacted past this many.
 pub const max_corrections = 64
 
 // The committed part of a log. `corrections` counts its changes that aren't additions at the end.
@@ -235,7 +235,7 @@ fn replay(records: [u8]) -> List<Entry>? {
     }
   }
 
-  var game = List<Entry>(), at = 0
+  var rebuild = changes.Rebuild(), at = 0
   spec var count = 0
   while at < records.size {
     invariant count >= 0
@@ -243,7 +243,7 @@ fn replay(records: [u8]) -> List<Entry>? {
       if records == records_of(history) and can_replay([], history) {
         count <= history.size
           and at == records_of(history[..count]).size
-          and game == replayed([], history[..count])
+          and rebuild.game == replayed([], history[..count])
       }
     }
 
@@ -253,18 +253,18 @@ fn replay(records: [u8]) -> List<Entry>? {
           and bytes.fits(history[count])
           and at + bytes.written(history[count]).size <= records.size
           and records[at..at + bytes.written(history[count]).size] == bytes.written(history[count])
-          and changes.can_apply(game, history[count])
+          and changes.can_apply(rebuild.game, history[count])
       }
     } by {
       record_at(history, count)
     }
 
     change = try bytes.try_decode_at<Change>(records, edit at)
-    changes.apply(edit game, change) catch _ { return none }
+    rebuild.apply(change) catch _ { return none }
     spec count += 1
   }
 
-  game
+  rebuild.into_game()
 }
 
 proof fn records_join(first: [Change], second: [Change]) {

@@ -55,3 +55,11 @@ test "records that have the right checksum but aren't a game are damage" {
   mark = Mark { size: records.size, checksum: crc.crc32c(0, records) }
   expect read(folder(), mark) fails Damaged { file: "events.0" }
 }
+
+test "long runs of amendments read back, though the events move between them" {
+  game = game_of(["home foul a", "home foul b", "home foul c"])
+  run = List.filled_by(200, at => Change.amended(Entry { id: 4, event: game[2 + at % 3].event }))
+  (move, ids) = each((Change.deleted(3), "1 2 4"), (:inserted(3, game[4]), "1 2 5 3 4"))
+  mark = appended(Mark {}, additions(game[..4]) + run + [move] + run)
+  expect read(folder(), mark) == ids.words().filter_map(id => id.to_int()).map(id => game[id - 1])
+}

@@ -65,3 +65,12 @@ grep -qx 'period 25002 ended' out
 "$PROGRAM" timed check | grep -qx 'ok: the views equal a recomputation from 200,006 events'
 "$PROGRAM" timed lineups | grep -q '^away  0 v w x y  *2499588:21  *75000 '
 "$PROGRAM" timed score | cmp - out
+
+# If a file is in the way, such a rename stays in the log. That took 24 s to read without an index.
+echo mine > timed/events.3
+"$PROGRAM" timed rename home 1 a 2> err | grep -qx 'renamed 1 to a in 75001 events'
+grep -q 'events.3 is in the way' err
+timeout 10 "$PROGRAM" timed check | grep -q '^ok'
+mv timed/events.3 backup
+"$PROGRAM" timed rename away 0 z > out
+test "$(ls timed | tr '\n' ' ')" = 'events.2 head '
