@@ -1051,3 +1051,13 @@ test "whatever fails, such a file outlasts the compactions that reach it" with s
     expect ok("check") == "ok: the views equal a recomputation from 6 events\n"
   })
 }
+
+test "a comment can't hide a change behind a carriage return" with scenarios {
+  with_game([], () => {
+    before = ok("events")
+    expect run_command("game apply", input: "add home foul c\n# q1\radd home foul a\r\n")
+      == failure(2, "line 2: a comment has more text after a carriage return")
+    expect ok("events") == before
+    expect ok("apply", "# q1\r\nadd home foul a\r\n") == "added 3\n"
+  })
+}
