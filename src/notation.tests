@@ -89,3 +89,25 @@ test "a mistake in a batch has its line's number" {
   expect parse_batch([0xff, '\n']) fails BadLine { number: 1, mistake: :not_utf8 }
   expect parse_batch("delete 3\ndelete 1") fails BadLine { number: 2, mistake: :unfinished }
 }
+
+table Piece | text: Str {
+  change    | "delete 7"
+  comment   | "# q1"
+  bare      | " #"
+  blank     | " \t"
+  empty     | ""
+}
+
+// Each line ends in LF, and has a CR between its pieces, which some editors show as a line's end.
+test "a batch is read with every change that it shows, or else refused" (lines: [List<Piece>]) {
+  batch = lines.map(pieces => pieces.map(piece => piece.text).join("\r") + "\n").join("")
+  crowded = lines.find_where(pieces => pieces.count(piece => not piece.text.is_blank()) > 1)
+  requests = parse_batch(batch) catch bad {
+    expect crowded == bad.number - 1
+    return
+  }
+
+  count = lines.sum(pieces => pieces.count(piece => piece is :change))
+  expect requests == List.filled(count, Request.delete(7))
+  expect crowded is none
+}
