@@ -49,6 +49,8 @@
 - In a batch, only the game that's left at the end has to be legal. Blank lines and lines that begin
   with # are skipped. The last line needs its newline, so that input which was cut short in the middle
   of a line is refused.
+- A batch's lines end in LF or CR LF. A comment with more text after a carriage return on the same
+  line is bad input. Spaces, tabs and further carriage returns don't count as text.
 - A command that's killed before it acknowledges, or that says "may or may not have been saved", has
   made all of its change or none. Look at `events` before repeating an `add` or an `insert`.
 - A command keeps to the game that GAME named when it began, even if the folder is renamed

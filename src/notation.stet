@@ -17,6 +17,7 @@ pub table Mistake | message: Str {
   id              | "an id is a number from 1 up"
   rename          | "expected: rename home|away OLD NEW, with two different names"
   not_utf8        | "the line isn't UTF-8"
+  hidden_text     | "a comment has more text after a carriage return"
   unfinished      | "the line has no newline at its end, so the input may have been cut short"
 }
 
@@ -42,7 +43,13 @@ pub fn parse_batch(input: [u8]) -> List<Request> {
 
 fn parse_line(line: [u8]) -> Request? {
   text = line.trim().utf8() else fail Mistake.not_utf8
-  if text.is_empty() or text.starts_with("#") { return none }
+  if text.is_empty() { return none }
+  if text.starts_with("#") {
+    // An editor may show what follows as a line of its own.
+    if text.has('\r') { fail Mistake.hidden_text }
+    return none
+  }
+
   words = text.words().list()
   match words {
     ["add", ..] => :add(parse_event(words[1..]))
