@@ -1061,3 +1061,12 @@ test "a comment can't hide a change behind a carriage return" with scenarios {
     expect ok("apply", "# q1\r\nadd home foul a\r\n") == "added 3\n"
   })
 }
+
+test "an amendment that drops an event's time says what it was" with scenarios {
+  with_game(["period 10:00", "4:00 home sub f for a", "end"], () => {
+    expect run_command("game amend 4 home sub g for a")
+      == warned("amended 4\n", "event 4 had the time 4:00, and now has none")
+    expect ok("events").contains("\n4 home sub g for a\n")
+    expect ok("amend 4 home sub f for a") == "amended 4\n"
+  })
+}
