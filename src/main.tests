@@ -537,8 +537,9 @@ fn expect_same_as(expected: Model) {
 
 // Makes a batch of changes in the model, and returns how the program has to answer it.
 fn answer_of(edit expected: Model, batch: [Text]) -> CommandResult {
+  before = copy expected
   stdout = expected.apply(batch) catch refusal { return failure(1, "refused: {refusal.reason}") }
-  CommandResult { stdout }
+  CommandResult { stdout, stderr: expected.warnings_since(before) }
 }
 
 fn compare_with_model(seed: u32, with_clock: Bool) {
@@ -1068,5 +1069,52 @@ test "an amendment that drops an event's time says what it was" with scenarios {
       == warned("amended 4\n", "event 4 had the time 4:00, and now has none")
     expect ok("events").contains("\n4 home sub g for a\n")
     expect ok("amend 4 home sub f for a") == "amended 4\n"
+  })
+}
+
+// Random requests seldom amend one event twice in a batch, or one that the batch has inserted.
+test "a batch warns of just the times that are gone at its end, in game order" (seed: u32)
+    with scenarios {
+  scenarios.run(main, autostart: false, () => {
+    var rng = random.new(seed), expected = Model {}, batch = List<Text>()
+    lines = starters + ["period 10:00", "4:00 home sub f for a", "0:00 away foul v"]
+    start = lines.map(line => "add {line}") + ["insert 4 9:00 home foul b"]
+    for _ in 0..=rng.below(6) {
+      id = 4 + rng.below(3 + batch.count(request => request.starts_with("insert")))
+      time = ["4:00", "0:00", "9:00"].get(id - 4) else "9:30"
+      batch.push(match rng.below(10) {
+        0..=3 => "amend {id} away steal w"
+        4 | 5 => "amend {id} {time} home foul c"
+        6 => "insert 6 9:30 home foul c"
+        7 => "amend 5 end"
+        8 => "amend 3 period 12:00"
+        else => "delete {id}"
+      })
+    }
+
+    _ = ok("new")
+    for requests in [start, batch] {
+      expect run_command("game apply", input: requests.join("\n") + "\n")
+        == answer_of(edit expected, requests)
+    }
+  })
+}
+
+// Tries a failing disk at each of the command's file operations.
+fn expect_warning_just_if_saved(command: Str, warning: Str) {
+  before = ok("events")
+  outcome = simulate(() => run_command("game {command}"))
+  is_saved = ok("events") != before
+  count = outcome.stderr.count("boxscore: {warning}\n")
+  was_killed = outcome.exit_code is not 0..=5
+  expect count == Int(is_saved) or (was_killed and count == 0)
+}
+
+test "whatever fails, a dropped time is warned of if it's saved, and only then" with scenarios {
+  with_game(timed_plays, () => {
+    expect_warning_just_if_saved(
+      "amend 5 home sub g for a",
+      "event 5 had the time 6:00, and now has none",
+    )
   })
 }

@@ -53,6 +53,20 @@ pub fn Model.apply(edit self, batch: [Text]) -> Text {
   printed
 }
 
+// The warnings for a batch that turned the game `before` into this one.
+pub fn Model.warnings_since(self, before: Model) -> Text {
+  var printed = ""
+  for line in @lines {
+    earlier = before.lines.first_where(other => other.id == line.id) else continue
+    (began, begins) = (earlier.text.cut(' ').0, line.text.cut(' ').0)
+    if began.has(':') and begins is "home" | "away" {
+      printed.add("boxscore: event {line.id} had the time {began}, and now has none\n")
+    }
+  }
+
+  printed
+}
+
 // Renames a player, and returns the acknowledgment. A rename that's refused changes nothing.
 pub fn Model.rename(edit self, side: Str, from: Str, to: Str) -> Text {
   var lines = List<Line>(), count = 0
