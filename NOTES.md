@@ -4,6 +4,9 @@
 1. What should a rename do if OLD and NEW are ever on the court together, or one comes on for the
    other? One player can't fill two places or replace themselves, so for now it's refused (exit 1),
    naming the first such event. Correct that event, and then rename.
+2. Should a change warn if it ends with "may or may not have been saved" (exit 3)? A saved change must
+   warn and no other may, but here a power cut could still decide which it is. For now it reads `head`
+   back. Unless it finds the old one, it gives each warning with "(if the change was saved)" after it.
 
 ## Rules that must always hold
 1. The totals, minutes and period scores that I read are what recomputing them from the committed
@@ -22,6 +25,8 @@
    and the other side's totals stay as they were.
 10. Even if it's killed, a rename changes all of its events or none.
 11. No run of changes ever removes or alters a file of mine whose name was free when I made it.
+12. A saved change that drops an event's time always warns me, unless it's killed first, and no other
+    change gives that warning.
 
 ## Other rules that a user would notice
 - Names are compared exactly as they're typed. The same name on both sides is two players.

@@ -93,12 +93,19 @@ reading. A change is refused, naming the first event at fault, if in the game th
 
 ## Warnings
 A warning is one line on standard error, given only once the change is saved. Standard output and the
-exit code are as they would be without it.
+exit code are as they would be without it. If a disk error leaves a change in doubt (exit 3), its
+warnings end with "(if the change was saved)".
 
     boxscore: the log wasn't compacted, because events.2 is in the way
 
 Compacting `events.N` would make the name `events.N+2` the game's, and a file or folder of yours has
 it. Every correction and rename warns until you move it, and the next one then compacts the log.
+
+    boxscore: event 4 had the time 4:00, and now has none
+
+An amendment replaces the whole event, so leaving out its time can move minutes. There's a warning for
+each event, in game order, that began with a time before the change and is a home or away event with
+none after it. `apply` compares the game before and after the whole batch.
 
 ## Limits
 - `add` doesn't read the log, so it acknowledges an event even if the log is damaged in the middle.

@@ -15,6 +15,14 @@ pub type Change = added(Entry) | inserted(before: Id, entry: Entry) | amended(En
 
 pub Change is Bytes { is_saved = true }
 
+// The event that the change makes, replaces or removes.
+pub fn Change.id(self) -> Id {
+  match self {
+    :added(entry) | :inserted(_, entry) | :amended(entry) => entry.id
+    :deleted(id) => id
+  }
+}
+
 pub data NoSuchEvent { id: Id }
 
 // What was asked for, whichever id it got.

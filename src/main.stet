@@ -114,9 +114,9 @@ fn rename(folder: io.Folder, wanted: renames.Rename) -> Text {
 }
 
 // This comes before the acknowledgment, so that losing the output doesn't lose a warning.
-fn warn(to_tell: [Warning]) {
+fn warn(to_tell: [Warning], caveat: Str = "") {
   for warning in to_tell {
-    Log.line("boxscore: {system.unquoted_line(report.warning_text(warning))}")
+    Log.line(system.unquoted_line("boxscore: {report.warning_text(warning)}{caveat}"))
   }
 }
 
@@ -212,8 +212,10 @@ fn main() -> u8 {
       Mistake(mistake) => stop(:bad_input, mistake.message)
       BadLine(line) => stop(:bad_input, "line {line.number}: {line.mistake.message}")
       io.Error(error) => stop(:file_error, "{error}")
-      Unconfirmed(failure) =>
+      Unconfirmed(failure) => {
+        warn(failure.warnings, caveat: " (if the change was saved)")
         stop(:file_error, "the change may or may not have been saved: {failure.error}")
+      }
       Damaged(damage) => stop(:damaged, "the game's file {damage.file} is damaged or missing")
       Mismatch(mismatch) => {
         for finding in mismatch.findings { io.print_error(report.finding_text(finding)) }

@@ -1100,14 +1100,21 @@ test "a batch warns of just the times that are gone at its end, in game order" (
   })
 }
 
-// Tries a failing disk at each of the command's file operations.
+// Tries a kill, a power cut and a failing disk at each of the command's file operations.
 fn expect_warning_just_if_saved(command: Str, warning: Str) {
   before = ok("events")
   outcome = simulate(() => run_command("game {command}"))
   is_saved = ok("events") != before
   count = outcome.stderr.count("boxscore: {warning}\n")
   was_killed = outcome.exit_code is not 0..=5
-  expect count == Int(is_saved) or (was_killed and count == 0)
+  if outcome.stderr.contains("may or may not have been saved") {
+    expect count == 0
+    if is_saved {
+      expect outcome.stderr.contains("{warning} (if the change was saved)\n")
+    }
+  } else {
+    expect count == Int(is_saved) or (was_killed and count == 0)
+  }
 }
 
 test "whatever fails, a dropped time is warned of if it's saved, and only then" with scenarios {

@@ -55,8 +55,9 @@ pub type WrongFolder = holds_no_game | holds_a_game
 // No event of the side has the name that was to be changed.
 pub data NoSuchPlayer { rename: Rename }
 
-// The disk failed while the head was being replaced, so either head may be in place.
-pub data Unconfirmed { error: io.Error }
+// The disk failed while the head was being replaced, so either head may be in place. It has the
+// change's warnings, unless the old head was seen to be there still.
+pub data Unconfirmed { error: io.Error, warnings: List<Warning> }
 
 // Changes that are on the disk.
 pub data Saved { batch: List<Change>, warnings: List<Warning> }
@@ -74,7 +75,7 @@ pub fn create(folder: io.Folder) {
 
   _lock = folder.lock(shared: false)
   if holds_game_files(folder) { fail WrongFolder.holds_a_game }
-  save_head(folder, Head {})
+  save_head(folder, Head {}, to_tell: [])
 }
 
 // Reads the saved views, and none of the events.
@@ -211,10 +212,11 @@ pub fn commit(folder: io.Folder, requests: [Request]) -> Saved {
       if was_found(folder, past, logged) { is_right(head.box, replayed([], past + batch)) }
     }
 
+    to_tell = warnings.dropped_times(was, batch, now)
     head.mark = log_corrections(folder, head.mark, batch, now, edit to_tell)
   }
 
-  publish(folder, head)
+  publish(folder, head, to_tell)
   Saved { batch, warnings: to_tell }
 }
 
@@ -320,7 +322,7 @@ pub fn rename(folder: io.Folder, wanted: Rename) -> Saved {
     changes.join([], logged, batch)
   }
 
-  publish(folder, head)
+  publish(folder, head, to_tell)
   Saved { batch, warnings: to_tell }
 }
 
@@ -343,8 +345,8 @@ fn log_corrections(
 }
 
 // Commits what the head covers.
-fn publish(folder: io.Folder, head: Head) {
-  save_head(folder, head)
+fn publish(folder: io.Folder, head: Head, to_tell: [Warning]) {
+  save_head(folder, head, to_tell)
 
   // The change is committed whatever happens here, and the next one tries this again.
   log.remove_older(folder, head.mark) catch e { Log.line("boxscore: an old log remains: {e}") }
@@ -361,7 +363,7 @@ spec fn is_file_of(head: Head, saved: [u8]) -> Bool {
     and bytes.spells(saved[4..], head)
 }
 
-fn save_head(folder: io.Folder, head: Head) {
+fn save_head(folder: io.Folder, head: Head, to_tell: [Warning]) {
   claim before io.Folder.save(_, name, saved, _, durable) {
     name == head_name and is_file_of(head, saved) and durable
   }
@@ -369,8 +371,11 @@ fn save_head(folder: io.Folder, head: Head) {
   claim if succeeds { io.Folder.save returned _ }
 
   body = bytes.encode(head)
-  folder.save(head_name, concat([crc.crc32c(0, body).le_bytes(), body])) catch error {
-    fail Unconfirmed { error }
+  contents = concat([crc.crc32c(0, body).le_bytes(), body])
+  folder.save(head_name, contents) catch error {
+    // If only the last sync failed, the change shows, and repeating it would warn of nothing.
+    may_show = (folder.read(head_name) == contents) catch _ { true }
+    fail Unconfirmed { error, warnings: if may_show { to_tell } else { [] } }
   }
 }
 

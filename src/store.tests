@@ -204,3 +204,15 @@ test "a refused rename changes no byte" {
   expect rename(folder(), a_to_f) fails Illegal { .. }
   expect saved_files() == files
 }
+
+test "an unconfirmed change has its warnings only if the new head is in place" {
+  start_game(["period 10:00", "4:00 home foul a"])
+  game = read_snapshot(folder()).game
+  opened = folder()
+  Fs.failing_changes = [each(0..12)]
+  _ = commit(opened, [:amend(4, event("home foul b"))]) catch e {
+    if e is Unconfirmed(failure) {
+      expect failure.warnings.is_empty() == (read_snapshot(opened).game == game)
+    }
+  }
+}

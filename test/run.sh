@@ -33,5 +33,12 @@ expect_exit 5 sh -c '"$PROGRAM" games/final add away lineup 1 2 3 4 5 > /dev/ful
 expect_exit 0 "$PROGRAM" games/final events
 expect_text out '2 away lineup 1 2 3 4 5'
 
+# Nor does it lose a warning, and a warning that can't be printed changes nothing else.
+printf 'add period 5:00\nadd 4:00 home foul Ann\nadd 3:00 home foul Cy\n' | "$PROGRAM" games/final apply > out
+expect_exit 5 sh -c '"$PROGRAM" games/final amend 4 home foul Bea > /dev/full'
+expect_text err 'event 4 had the time 4:00, and now has none'
+expect_exit 0 sh -c '"$PROGRAM" games/final amend 5 home foul Di 2> /dev/full'
+expect_text out 'amended 5'
+
 expect_exit 0 "$PROGRAM" --help
 expect_text out usage
