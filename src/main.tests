@@ -1125,3 +1125,14 @@ test "whatever fails, a dropped time is warned of if it's saved, and only then" 
     )
   })
 }
+
+test "a rename that joins two players lists the events that it changed" with scenarios {
+  with_game(["away made v 2", "away sub u for v", "away sub t for u", "away made t 3"], () => {
+    _ = ok("insert 3 away made w 2 assist v")
+    expect ok("rename home a t") == "renamed a to t in 1 event\n"
+    expect run_command("game rename away v t") == warned(
+      "renamed v to t in 4 events\n",
+      "t was already a player; events that named v: 2 7 3 4",
+    )
+  })
+}
