@@ -328,7 +328,10 @@ test "a rename joins a misspelled stint to the right one, or changes a number" w
     expect ok("new") == ""
     expect ok("apply", batch) == List.filled_by(14, at => "added {at + 1}\n").join("")
     score = ok("score")
-    expect ok("rename home Fya Fay") == "renamed Fya to Fay in 3 events\n"
+    expect run_command("game rename home Fya Fay") == warned(
+      "renamed Fya to Fay in 3 events\n",
+      "Fay was already a player; events that named Fya: 8 9 11",
+    )
     expect ok("rename away 3 33") == "renamed 3 to 33 in 4 events\n"
     expect run_command("game rename home Fya Fay") == failure(1, "refused: no home event names Fya")
     expect ok("events") == """
@@ -580,7 +583,10 @@ test "so does every answer in a game with a clock" (seed: u32) with scenarios {
 }
 
 fn expect_same_rename(edit expected: Model, side: Str, from: Str, to: Str) {
-  answer = (CommandResult { stdout: expected.rename(side, from, to) }) catch refusal {
+  answer = {
+    (stdout, stderr) = expected.rename(side, from, to)
+    CommandResult { stdout, stderr }
+  } catch refusal {
     failure(1, "refused: {refusal.reason}")
   }
 
@@ -1133,6 +1139,15 @@ test "a rename that joins two players lists the events that it changed" with sce
     expect run_command("game rename away v t") == warned(
       "renamed v to t in 4 events\n",
       "t was already a player; events that named v: 2 7 3 4",
+    )
+  })
+}
+
+test "whatever fails, a join is warned of if it's saved, and only then" with scenarios {
+  with_game(first_plays + ["home sub g for f"], () => {
+    expect_warning_just_if_saved(
+      "rename home g a",
+      "a was already a player; events that named g: 6",
     )
   })
 }

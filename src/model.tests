@@ -67,9 +67,9 @@ pub fn Model.warnings_since(self, before: Model) -> Text {
   printed
 }
 
-// Renames a player, and returns the acknowledgment. A rename that's refused changes nothing.
-pub fn Model.rename(edit self, side: Str, from: Str, to: Str) -> Text {
-  var lines = List<Line>(), count = 0
+// Renames a player, and returns the acknowledgment and any warning. A refusal changes nothing.
+pub fn Model.rename(edit self, side: Str, from: Str, to: Str) -> (Text, Text) {
+  var lines = List<Line>(), ids = List<Text>(), joins = false
   for line in @lines {
     var words = line.text.words().map(word => "{word}")
     start = if words[0].has(':') { 1 } else { 0 }
@@ -83,19 +83,25 @@ pub fn Model.rename(edit self, side: Str, from: Str, to: Str) -> Text {
       // Outside a lineup, a name comes just after the verb, or last after "for" or "assist".
       for at in start + 2..words.size {
         is_name = is_lineup or at == start + 2 or (at == words.size - 1 and at > start + 3)
+        if is_name and words[at] == to { joins = true }
         if is_name and words[at] == from { words[at] = to }
       }
     }
 
     text = as_listed(words.map(word => word[..]))
-    if text != line.text { count += 1 }
+    if text != line.text { ids.push("{line.id}") }
     lines.push(Line { id: line.id, text })
   }
 
+  count = ids.size
   if count == 0 { fail Refusal { reason: "no {side} event names {from}" } }
   _ = replay(lines)
   @lines = lines
-  "renamed {from} to {to} in {count} event{if count > 1 { "s" } else { "" }}\n"
+  warning = "boxscore: {to} was already a player; events that named {from}: {ids.join(" ")}\n"
+  (
+    "renamed {from} to {to} in {count} event{if count > 1 { "s" } else { "" }}\n",
+    if joins { warning } else { "" },
+  )
 }
 
 // What `events` prints.

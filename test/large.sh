@@ -74,3 +74,9 @@ timeout 10 "$PROGRAM" timed check | grep -q '^ok'
 mv timed/events.3 backup
 "$PROGRAM" timed rename away 0 z > out
 test "$(ls timed | tr '\n' ' ')" = 'events.2 head '
+
+# A join's warning has every id, on one line.
+"$PROGRAM" timed add home lineup g h i j k > out
+"$PROGRAM" timed rename home a g 2> err > out
+test "$(wc -l < err)" -eq 1
+test "$(cut -d : -f 3 err | wc -w)" -eq 75001
