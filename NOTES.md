@@ -25,8 +25,8 @@
    and the other side's totals stay as they were.
 10. Even if it's killed, a rename changes all of its events or none.
 11. No run of changes ever removes or alters a file of mine whose name was free when I made it.
-12. A saved change that drops an event's time always warns me, unless it's killed first, and no other
-    change gives that warning.
+12. A saved change that drops an event's time or joins two players always warns me, unless it's killed
+    first, and no other change gives those warnings.
 
 ## Other rules that a user would notice
 - Names are compared exactly as they're typed. The same name on both sides is two players.
@@ -45,7 +45,8 @@
 - A correction is also refused if a later substitution would take off someone who isn't on the court,
   or bring on someone who is.
 - A rename goes by the events as they stand. So it finds a player who has no totals yet, but not one
-  whose events have all been deleted or amended to name someone else.
+  whose events have all been deleted or amended to name someone else. The same goes for whether NEW
+  was already a player.
 - A rename's count is in plain digits, like an id, with no commas.
 - Nobody assists their own basket, or a free throw.
 - Only a committed change spends an id, so the one that a refusal shows for a new event is still free.

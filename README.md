@@ -107,6 +107,11 @@ An amendment replaces the whole event, so leaving out its time can move minutes.
 each event, in game order, that began with a time before the change and is a home or away event with
 none after it. `apply` compares the game before and after the whole batch.
 
+    boxscore: 8 was already a player; events that named 7: 2 3 4
+
+A rename joined two players, since an event of that side already named NEW. Renaming back won't part
+them, so it lists every event that it changed, in game order, for you to amend if it was a mistake.
+
 ## Limits
 - `add` doesn't read the log, so it acknowledges an event even if the log is damaged in the middle.
   No command salvages such a log.

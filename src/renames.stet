@@ -60,6 +60,20 @@ pub spec fn Rename.touches(self, event: Event) -> Bool {
   }
 }
 
+// Whether an event of the side already has the new name.
+pub fn Rename.joins(self, game: [Entry]) -> Bool {
+  game.any(entry => entry.event is :team(_, what) and has_name(what, @side, @to))
+}
+
+fn has_name(event: TeamEvent, team: Side, name: Name) -> Bool {
+  match event {
+    :lineup(side, five) => side == team and five.has(name)
+    :substitution(side, first, second) | :play(side, first, :made(_, some(second))) =>
+      side == team and (first == name or second == name)
+    :play(side, player, _) => side == team and player == name
+  }
+}
+
 // Returns the game with the new name. That may not be legal, if the name was already in use.
 pub fn Rename.applied_to(self, game: [Entry]) -> List<Entry> {
   claim if succeeds { @turns(game, result) }

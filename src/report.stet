@@ -29,6 +29,10 @@ pub fn warning_text(warning: Warning) -> Text {
   match warning {
     :not_compacted(obstacle) => "the log wasn't compacted, because {obstacle} is in the way"
     :dropped_time(id, time) => "event {id} had the time {time_text(time)}, and now has none"
+    :joined(rename, ids) => {
+      listed = ids.map(id => "{id}").join(" ")
+      "{rename.to} was already a player; events that named {rename.from}: {listed}"
+    }
   }
 }
 

@@ -310,6 +310,10 @@ pub fn rename(folder: io.Folder, wanted: Rename) -> Saved {
 
   head.box.correct(was, now)
   var to_tell = List<Warning>()
+  if wanted.joins(was) {
+    to_tell.push(:joined(wanted, batch.map(change => change.id())))
+  }
+
   head.mark = log_corrections(folder, head.mark, batch, now, edit to_tell)
   prove every past: [Change], logged: [Change] {
     if was_found(folder, past, logged) {

@@ -1,8 +1,12 @@
 // What a scorekeeper should be told about a change that was saved all the same.
 import ./changes { Change }
 import ./events { Entry, Id, Time }
+import ./renames { Rename }
 
-pub type Warning = not_compacted(obstacle: Text) | dropped_time(id: Id, time: Time)
+pub type Warning =
+  | not_compacted(obstacle: Text)
+  | dropped_time(id: Id, time: Time)
+  | joined(rename: Rename, ids: List<Id>)
 
 // Warns, in game order, of the times that the batch dropped as it turned `was` into `now`.
 pub fn dropped_times(was: [Entry], batch: [Change], now: [Entry]) -> List<Warning> {
