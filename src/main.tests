@@ -1151,3 +1151,10 @@ test "whatever fails, a join is warned of if it's saved, and only then" with sce
     )
   })
 }
+
+test "a refused rename quotes the substitution as it was entered" with scenarios {
+  with_game(["home sub Fya for a", "home sub Fay for Fya"], () => {
+    expect run_command("game rename home Fya Fay")
+      == failure(1, "refused: Fya and Fay change places at event 4 (home sub Fay for Fya)")
+  })
+}
