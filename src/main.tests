@@ -396,9 +396,10 @@ test "two players who are on the court together, or swap, can't become one" with
     before = (ok("events"), ok("players"), ok("lineups"))
     for (names, reason) in [
       ("b c", "b and c are both in the lineup at event 1 (home lineup a b c d e)"),
-      ("f b", "b would already be on the court at event 3 (home sub b for a)"),
-      ("b f", "f would already be on the court at event 3 (home sub f for a)"),
-      ("f a", "a would already be on the court at event 3 (home sub a for a)"),
+      ("f b", "f and b are both on the court at event 3 (home sub f for a)"),
+      ("b f", "b and f are both on the court at event 3 (home sub f for a)"),
+      ("f a", "f and a change places at event 3 (home sub f for a)"),
+      ("a f", "a and f change places at event 3 (home sub f for a)"),
     ] {
       expect run_command("game rename home {names}") == failure(1, "refused: {reason}")
     }
@@ -590,7 +591,14 @@ fn expect_same_rename(edit expected: Model, side: Str, from: Str, to: Str) {
     failure(1, "refused: {refusal.reason}")
   }
 
-  expect run_command("game rename {side} {from} {to}") == answer
+  outcome = run_command("game rename {side} {from} {to}")
+
+  // Whatever the model says, an event that's quoted has to be one that `events` lists.
+  if outcome.stderr.cut_text(" at event ").1 is some(quoted) {
+    expect ok("events").lines().has(quoted.trim_suffix(")\n").replace(" (", " "))
+  }
+
+  expect outcome == answer
   expect_same_as(expected)
 }
 

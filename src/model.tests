@@ -75,9 +75,15 @@ pub fn Model.rename(edit self, side: Str, from: Str, to: Str) -> (Text, Text) {
     start = if words[0].has(':') { 1 } else { 0 }
     if words[start] == side {
       is_lineup = words[start + 1] == "lineup"
-      if is_lineup and words[start + 2..].has(from) and words[start + 2..].has(to) {
-        _ = replay(lines)
-        fail line.refusal("{from} and {to} are both in the lineup")
+      five = replay(@lines[..lines.size + 1]).on_court[side]
+      if five.has(from) and five.has(to) {
+        place = if is_lineup { "in the lineup" } else { "on the court" }
+        fail line.refusal("{from} and {to} are both {place}")
+      }
+
+      what = words[start + 1..].join(" ")
+      if what == "sub {from} for {to}" or what == "sub {to} for {from}" {
+        fail line.refusal("{from} and {to} change places")
       }
 
       // Outside a lineup, a name comes just after the verb, or last after "for" or "assist".

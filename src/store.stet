@@ -273,6 +273,14 @@ pub fn rename(folder: io.Folder, wanted: Rename) -> Saved {
     }
   }
 
+  // A refusal only quotes an event that's really in the game.
+  claim every past: [Change], logged: [Change] {
+    if was_found(folder, past, logged) {
+      (if fails BothInLineup(clash) { replayed([], past).has(clash.entry) })
+        and if fails Illegal(illegal) { replayed([], past).has(illegal.entry) }
+    }
+  }
+
   claim if fails NoSuchPlayer(_) or fails BothInLineup(_) or fails Illegal(_) {
     log.append never called and save_head never called
   }
