@@ -1,10 +1,7 @@
 # Notes
 
 ## Open questions about the spec
-1. What should a rename do if OLD and NEW are ever on the court together, or one comes on for the
-   other? One player can't fill two places or replace themselves, so for now it's refused (exit 1),
-   naming the first such event. Correct that event, and then rename.
-2. Should a change warn if it ends with "may or may not have been saved" (exit 3)? A saved change must
+1. Should a change warn if it ends with "may or may not have been saved" (exit 3)? A saved change must
    warn and no other may, but here a power cut could still decide which it is. For now it reads `head`
    back. Unless it finds the old one, it gives each warning with "(if the change was saved)" after it.
 
@@ -27,6 +24,7 @@
 11. No run of changes ever removes or alters a file of mine whose name was free when I made it.
 12. A saved change that drops an event's time or joins two players always warns me, unless it's killed
     first, and no other change gives those warnings.
+13. A refused rename quotes only what's really in my game.
 
 ## Other rules that a user would notice
 - Names are compared exactly as they're typed. The same name on both sides is two players.

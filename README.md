@@ -62,9 +62,9 @@ Only the whole name matches, exactly as typed, and only on that side. Every even
 and time, and either all of them change or none. If NEW is already a player, the two become one, with
 their totals, minutes and lineups combined. OLD isn't remembered, so using it again makes a new player.
 
-A rename is refused if no event of that side names OLD. It's also refused, naming the first event at
-fault, if OLD and NEW are ever on the court together or one comes on for the other. `apply` doesn't
-take it.
+A rename is refused if no event of that side names OLD. It's also refused if OLD and NEW are ever on
+the court together or one comes on for the other. That refusal gives both names, and the first event at
+fault as `events` lists it. `apply` doesn't take a rename.
 
 ## The clock
 A TIME is what's left in the period, from 0:00 to 99:59. `period TIME` starts the next period with

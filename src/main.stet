@@ -8,7 +8,7 @@ import ./changes { NoSuchEvent, Request }
 import ./events { Event, Id }
 import ./log { Damaged }
 import ./notation { BadLine, Mistake }
-import ./renames { BothInLineup }
+import ./renames { Meeting }
 import ./report
 import ./store { NoSuchPlayer, Unconfirmed, WrongFolder }
 import ./warnings { Warning }
@@ -206,7 +206,7 @@ fn main() -> u8 {
       NoSuchEvent(missing) => stop(:refused, "refused: there's no event {missing.id}")
       NoSuchPlayer(missing) =>
         stop(:refused, "refused: no {missing.rename.side.name} event names {missing.rename.from}")
-      BothInLineup(clash) => stop(:refused, "refused: {report.why_not_one_player(clash)}")
+      Meeting(meeting) => stop(:refused, "refused: {report.why_not_one_player(meeting)}")
       WrongFolder(:holds_a_game) => stop(:refused, "refused: that folder already holds a game")
       WrongFolder(:holds_no_game) => stop(:bad_input, "there's no game there; start one with new")
       Mistake(mistake) => stop(:bad_input, mistake.message)

@@ -1,11 +1,13 @@
 // Gives a player another name, throughout a game.
-import ./box_score
+import ./court { Court }
 import ./events { Action, Entry, Event, Five, Name, Side, TeamEvent }
 
 pub data Rename { side: Side, from: Name, to: Name } where from != to
 
-// This lineup has both names, so it would be left with four players.
-pub data BothInLineup { rename: Rename, entry: Entry }
+// The first event, as it stands in the game, which shows that the names are two people's.
+pub data Meeting { rename: Rename, entry: Entry, kind: MeetingKind }
+
+pub type MeetingKind = in_lineup | on_court | swapped
 
 // What a player is called afterwards.
 pub spec fn Rename.name_after(self, side: Side, name: Name) -> Name {
@@ -74,26 +76,28 @@ fn has_name(event: TeamEvent, team: Side, name: Name) -> Bool {
   }
 }
 
-// Returns the game with the new name. That may not be legal, if the name was already in use.
+// Returns the game with the new name, or fails where the two names first meet.
 pub fn Rename.applied_to(self, game: [Entry]) -> List<Entry> {
   claim if succeeds { @turns(game, result) }
-  claim if fails {
-    any entry in game {
-      entry.event is :team(_, :lineup(side, five)) and @has_both(side, five)
-    }
-  }
 
-  var now = List<Entry>()
+  var now = List<Entry>(), on = Court {}
   for entry in game {
-    event = @event(entry.event) else {
-      _ = box_score.recompute(now)  // If an earlier event is at fault too, that one is named.
-      fail BothInLineup { rename: self, entry }
+    event = @event(entry.event) else fail Meeting { rename: self, entry, kind: :in_lineup }
+    if @swaps(entry.event) { fail Meeting { rename: self, entry, kind: :swapped } }
+    on = on.after(entry.event)
+    if on.has(@side, @from) and on.has(@side, @to) {
+      fail Meeting { rename: self, entry, kind: :on_court }
     }
 
     now.push(Entry { id: entry.id, event })
   }
 
   now
+}
+
+fn Rename.swaps(self, event: Event) -> Bool {
+  :team(_, :substitution(side, entering, leaving)) = event else return false
+  side == @side and @name(entering) == @to and @name(leaving) == @to
 }
 
 // Returns none for a lineup that has both names.

@@ -1,4 +1,3 @@
-import ./box_score { Illegal }
 import ./samples { event, game_of }
 
 const a_to_q = Rename { side: :home, from: "a", to: "q" }
@@ -34,13 +33,15 @@ test "other names, the other side and the clock's events are left alone" {
 test "a lineup that has both names is refused, unless an earlier event is at fault" {
   a_to_f = Rename { side: :home, from: "a", to: "f" }
   both = "home lineup a c d e f"
-  expect a_to_f.applied_to(game_of(["home foul a", both])) fails BothInLineup {
+  expect a_to_f.applied_to(game_of(["home foul a", both])) fails Meeting {
+    kind: :in_lineup,
     entry: Entry { id: 4, .. },
     ..,
   }
 
-  expect a_to_f.applied_to(game_of(["home sub f for b", both])) fails Illegal {
+  expect a_to_f.applied_to(game_of(["home sub f for b", both])) fails Meeting {
+    kind: :on_court,
     entry: Entry { id: 3, .. },
-    fault: :already_on_court(:home, "f"),
+    ..,
   }
 }

@@ -5,7 +5,7 @@ import ./box_score { BoxScore, Illegal }
 import ./changes { Change }
 import ./events { Entry, Side }
 import ./notation { event_text, time_text }
-import ./renames { BothInLineup, Rename }
+import ./renames { Meeting, Rename }
 import ./stats { Subject }
 import ./views { Views }
 import ./warnings { Warning }
@@ -56,8 +56,14 @@ pub fn why_illegal(illegal: Illegal) -> Text {
   "{reason} {at_event(illegal.entry)}"
 }
 
-pub fn why_not_one_player(clash: BothInLineup) -> Text {
-  "{clash.rename.from} and {clash.rename.to} are both in the lineup {at_event(clash.entry)}"
+pub fn why_not_one_player(meeting: Meeting) -> Text {
+  reason = match meeting.kind {
+    :in_lineup => "are both in the lineup"
+    :on_court => "are both on the court"
+    :swapped => "change places"
+  }
+
+  "{meeting.rename.from} and {meeting.rename.to} {reason} {at_event(meeting.entry)}"
 }
 
 fn at_event(entry: Entry) -> Text { "at event {entry.id} ({event_text(entry.event)})" }

@@ -15,7 +15,7 @@ import ./court { Court }
 import ./events { Entry, Id }
 import ./ids
 import ./log { Damaged }
-import ./renames { BothInLineup, Rename }
+import ./renames { Meeting, Rename }
 import ./same_people
 import ./warnings { Warning }
 
@@ -268,7 +268,7 @@ pub fn rename(folder: io.Folder, wanted: Rename) -> Saved {
 
   // Otherwise it's only refused if the two names meet on the court.
   claim every past: [Change], logged: [Change] {
-    if was_found(folder, past, logged) and (fails BothInLineup(_) or fails Illegal(_)) {
+    if was_found(folder, past, logged) and (fails Meeting(_) or fails Illegal(_)) {
       same_people.ever_meet(wanted, replayed([], past))
     }
   }
@@ -276,12 +276,12 @@ pub fn rename(folder: io.Folder, wanted: Rename) -> Saved {
   // A refusal only quotes an event that's really in the game.
   claim every past: [Change], logged: [Change] {
     if was_found(folder, past, logged) {
-      (if fails BothInLineup(clash) { replayed([], past).has(clash.entry) })
+      (if fails Meeting(meeting) { replayed([], past).has(meeting.entry) })
         and if fails Illegal(illegal) { replayed([], past).has(illegal.entry) }
     }
   }
 
-  claim if fails NoSuchPlayer(_) or fails BothInLineup(_) or fails Illegal(_) {
+  claim if fails NoSuchPlayer(_) or fails Meeting(_) or fails Illegal(_) {
     log.append never called and save_head never called
   }
 

@@ -200,8 +200,8 @@ test "a refused rename changes no byte" {
   start_game(["home foul a", "home sub f for b"])
   files = saved_files()
   expect rename(folder(), Rename { ..a_to_f, side: :away }) fails NoSuchPlayer { .. }
-  expect rename(folder(), Rename { ..a_to_f, to: "b" }) fails BothInLineup { .. }
-  expect rename(folder(), a_to_f) fails Illegal { .. }
+  expect rename(folder(), Rename { ..a_to_f, to: "b" }) fails Meeting { kind: :in_lineup, .. }
+  expect rename(folder(), a_to_f) fails Meeting { kind: :on_court, .. }
   expect saved_files() == files
 }
 
