@@ -1,6 +1,8 @@
 // Gives a player another name, throughout a game.
+import ./box_score { court_after, is_legal }
 import ./court { Court }
 import ./events { Action, Entry, Event, Five, Name, Side, TeamEvent }
+import ./same_people { ever_meet, first_meet_at }
 
 pub data Rename { side: Side, from: Name, to: Name } where from != to
 
@@ -79,9 +81,19 @@ fn has_name(event: TeamEvent, team: Side, name: Name) -> Bool {
 // Returns the game with the new name, or fails where the two names first meet.
 pub fn Rename.applied_to(self, game: [Entry]) -> List<Entry> {
   claim if succeeds { @turns(game, result) }
+  claim if is_legal(Court {}, game) and succeeds { not ever_meet(self, game) }
+  claim if is_legal(Court {}, game) and fails Meeting(meeting) {
+    meeting.rename == self and ever_meet(self, game) and first_meet_at(self, game, meeting.entry)
+  }
 
   var now = List<Entry>(), on = Court {}
-  for entry in game {
+  for at, entry in game {
+    invariant @turns(game[..at], now) and on == court_after(Court {}, game[..at])
+    invariant not (on.has(@side, @from) and on.has(@side, @to))
+    invariant if is_legal(Court {}, game) { not ever_meet(self, game[..at]) }
+
+    proof box_score.join(Court {}, game[..at + 1], game[at + 1..])
+    proof same_people.a_meeting_stands(self, game, at + 1)
     event = @event(entry.event) else fail Meeting { rename: self, entry, kind: :in_lineup }
     if @swaps(entry.event) { fail Meeting { rename: self, entry, kind: :swapped } }
     on = on.after(entry.event)

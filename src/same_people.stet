@@ -26,6 +26,12 @@ pub spec fn ever_meet(rename: Rename, game: [Entry]) -> Bool {
   ever_meet(rename, earlier) or meet_at(rename, court_after(Court {}, earlier), last.event)
 }
 
+pub spec fn first_meet_at(rename: Rename, game: [Entry], entry: Entry) -> Bool {
+  any at in 0..game.size {
+    game[at] == entry and not ever_meet(rename, game[..at]) and ever_meet(rename, game[..at + 1])
+  }
+}
+
 // Whether the courts have the same clock and the same people.
 spec fn match_up(rename: Rename, was: Court, now: Court) -> Bool {
   now.clock == was.clock
@@ -110,15 +116,12 @@ proof fn one_event_keeps_the_match(
   }
 }
 
-// A lineup that has both names can't be renamed at all, and that's a meeting too.
-pub proof fn a_shared_lineup_is_a_meeting(rename: Rename, game: [Entry]) {
-  claim every entry in game {
-    if entry.event is :team(_, :lineup(side, five)) and rename.has_both(side, five) {
-      ever_meet(rename, game)
-    }
-  }
+// Whatever follows a meeting, the names have met.
+pub proof fn a_meeting_stands(rename: Rename, game: [Entry], count: Int) {
+  require 0 <= count <= game.size
+  claim if ever_meet(rename, game[..count]) { ever_meet(rename, game) }
 
-  if game.size > 0 { a_shared_lineup_is_a_meeting(rename, game[..game.size - 1]) }
+  if count < game.size { a_meeting_stands(rename, game[..game.size - 1], count) }
 }
 
 // Only the parser checks this rule, and a rename doesn't go through that.

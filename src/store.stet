@@ -266,18 +266,14 @@ pub fn rename(folder: io.Folder, wanted: Rename) -> Saved {
     }
   }
 
-  // Otherwise it's only refused if the two names meet on the court.
+  // Otherwise it's only refused if the two names meet on the court, and then it quotes the first
+  // event where they do, as that stands in the game.
   claim every past: [Change], logged: [Change] {
     if was_found(folder, past, logged) and (fails Meeting(_) or fails Illegal(_)) {
       same_people.ever_meet(wanted, replayed([], past))
-    }
-  }
-
-  // A refusal only quotes an event that's really in the game.
-  claim every past: [Change], logged: [Change] {
-    if was_found(folder, past, logged) {
-      (if fails Meeting(meeting) { replayed([], past).has(meeting.entry) })
-        and if fails Illegal(illegal) { replayed([], past).has(illegal.entry) }
+        and fails Meeting(meeting)
+        and meeting.rename == wanted
+        and same_people.first_meet_at(wanted, replayed([], past), meeting.entry)
     }
   }
 
@@ -294,11 +290,8 @@ pub fn rename(folder: io.Folder, wanted: Rename) -> Saved {
     ids.no_two_events_share_an_id(past, head.next_id)
   }
 
-  proof same_people.a_shared_lineup_is_a_meeting(wanted, was)
   now = wanted.applied_to(was)
-  prove if is_legal(Court {}, was) {
-    is_legal(Court {}, now) or same_people.ever_meet(wanted, was)
-  } by {
+  prove if is_legal(Court {}, was) { is_legal(Court {}, now) } by {
     same_people.only_a_meeting_is_refused(wanted, was, now)
   }
 
