@@ -59,3 +59,12 @@ pub proof fn other_events_are_kept(game: [Entry], change: Change, entry: Entry) 
   require change != :deleted(entry.id), not (change is :amended(other) and other.id == entry.id)
   claim applied(game, change).has(entry)
 }
+
+// An event that no change of a batch names is just as it was.
+pub proof fn only_named_events_are_new(game: [Entry], batch: [Change]) {
+  claim every entry in replayed(game, batch) {
+    game.has(entry) or any change in batch { change.id() == entry.id }
+  }
+
+  if batch.size > 0 { only_named_events_are_new(game, batch[..batch.size - 1]) }
+}

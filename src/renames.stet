@@ -66,6 +66,9 @@ pub spec fn Rename.touches(self, event: Event) -> Bool {
 
 // Whether an event of the side already has the new name.
 pub fn Rename.joins(self, game: [Entry]) -> Bool {
+  spec back = Rename { side: @side, from: @to, to: @from }
+  claim result == any entry in game { back.touches(entry.event) }
+
   game.any(entry => entry.event is :team(_, what) and has_name(what, @side, @to))
 }
 
