@@ -1166,3 +1166,55 @@ test "a refused rename quotes the substitution as it was entered" with scenarios
       == failure(1, "refused: Fya and Fay change places at event 4 (home sub Fay for Fya)")
   })
 }
+
+test "one game meets a hidden change, each warning and a refused rename" with scenarios {
+  opening: List<Text> = [
+    "home lineup Ann Bea Cy Di Eve",
+    "away lineup 4 7 11 23 30",
+    "period 10:00",
+    "9:00 away made 7 2",
+    "8:00 away sub 5 for 7",
+    "7:00 away sub 8 for 5",
+    "6:00 away made 8 3",
+    "4:00 home sub Fya for Bea",
+    "2:00 home sub Fay for Fya",
+  ]
+  lines = opening + List.filled(64, "home rebound Ann") + ["end"]
+  scenarios.run(main, autostart: false, () => {
+    expect ok("new") == ""
+    expect ok("apply", "# first quarter\r\n" + lines.map(line => "add {line}\r\n").join(""))
+      == List.filled_by(74, at => "added {at + 1}\n").join("")
+    expect run_command(
+      "game apply",
+      input: "insert 5 home foul Cy\n# q1\rinsert 5 home foul Di\r\n",
+    ) == failure(2, "line 2: a comment has more text after a carriage return")
+    expect run_command("game amend 8 home sub Fya for Cy")
+      == warned("amended 8\n", "event 8 had the time 4:00, and now has none")
+    expect run_command("game rename away 7 8") == warned(
+      "renamed 7 to 8 in 3 events\n",
+      "8 was already a player; events that named 7: 2 4 5",
+    )
+    expect run_command("game rename home Fya Fay")
+      == failure(1, "refused: Fya and Fay change places at event 9 (2:00 home sub Fay for Fya)")
+    write_file("game/events.2/backup.txt", "mine\n")
+    expect run_command("game rename home Ann Anne")
+      == warned("renamed Ann to Anne in 65 events\n", in_the_way("events.2"))
+    expect ok("players") == """
+      SIDE  PLAYER    MIN  PTS   FG   3P   FT  REB  AST  STL  BLK  TO  PF  FOR  AGAINST  +/-
+      home  Anne    10:00    0  0-0  0-0  0-0   64    0    0    0   0   0    0        5   -5
+      home  Bea     10:00    0  0-0  0-0  0-0    0    0    0    0   0   0    0        5   -5
+      home  Cy       4:00    0  0-0  0-0  0-0    0    0    0    0   0   0    0        5   -5
+      home  Di      10:00    0  0-0  0-0  0-0    0    0    0    0   0   0    0        5   -5
+      home  Eve     10:00    0  0-0  0-0  0-0    0    0    0    0   0   0    0        5   -5
+      home  Fay      2:00    0  0-0  0-0  0-0    0    0    0    0   0   0    0        0    0
+      home  Fya      4:00    0  0-0  0-0  0-0    0    0    0    0   0   0    0        0    0
+      away  11      10:00    0  0-0  0-0  0-0    0    0    0    0   0   0    5        0   +5
+      away  23      10:00    0  0-0  0-0  0-0    0    0    0    0   0   0    5        0   +5
+      away  30      10:00    0  0-0  0-0  0-0    0    0    0    0   0   0    5        0   +5
+      away  4       10:00    0  0-0  0-0  0-0    0    0    0    0   0   0    5        0   +5
+      away  5        1:00    0  0-0  0-0  0-0    0    0    0    0   0   0    0        0    0
+      away  8        9:00    5  2-2  1-1  0-0    0    0    0    0   0   0    5        0   +5
+
+      """
+  })
+}
