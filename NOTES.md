@@ -4,6 +4,9 @@
 1. Should a change warn if it ends with "may or may not have been saved" (exit 3)? A saved change must
    warn and no other may, but here a power cut could still decide which it is. For now it reads `head`
    back. Unless it finds the old one, it gives each warning with "(if the change was saved)" after it.
+2. Is `events.N+2` still free while a compaction of `events.N` is running? For now the compaction takes
+   the name when it finds it unused, just before it writes. If it succeeds, a file that was given that
+   name meanwhile counts as made after it, and the next change removes it.
 
 ## Rules that must always hold
 1. The totals, minutes and period scores that I read are what recomputing them from the committed
@@ -63,8 +66,6 @@
   short or missing. `events`, `check` and corrections notice the rest.
 - Files that don't have one of the game's names are left alone. But a folder that has any `events.N`
   and no `head` is taken for a damaged game, so `new` refuses it.
-- A compaction takes the name `events.N+2` when it finds it unused, just before it writes. A file that's
-  given that name while the compaction runs counts as made after it, if it succeeds.
 - A new log gets the permissions of the one that it replaces, or of `head` if that one was empty or
   there was none.
 - If a replaced log can't be removed, the change still succeeds, with a warning.

@@ -100,6 +100,7 @@ warnings end with "(if the change was saved)".
 
 Compacting `events.N` would make the name `events.N+2` the game's, and a file or folder of yours has
 it. Every correction and rename warns until you move it, and the next one then compacts the log.
+Meanwhile the log grows, and commands that read it get slower.
 
     boxscore: event 4 had the time 4:00, and now has none
 
@@ -121,7 +122,8 @@ them, so it lists every event that it changed, in game order, for you to amend i
   shares its log, so changing both games damages one.
 - If the log is `events.N`, the names `events.0` to `events.N+1` belong to the game, and a change
   removes all but the log. So don't give a backup one of those names. `head` and its draft,
-  `.head.*.saving~`, are the game's too. Every other name is free.
+  `.head.*.saving~`, are the game's too. Every other name is free, except that a compaction which is
+  already running has taken `events.N+2`. So make backups between commands, or under `flock -s GAME`.
 - Games from before the clock still open. But once this version has made or changed a game, the
   older program reports it as damaged.
 
@@ -129,8 +131,8 @@ them, so it lists every event that it changed, in game order, for you to amend i
 `events.N` is a log of changes. `head` holds the totals, who is on the court, the clock, and the size
 and checksum of the log's committed part. A change is synced to the log, committed by replacing `head`
 in one rename, and only then acknowledged. Readers ignore whatever `head` doesn't cover, and the next
-writer clears it away. Past 64 corrections, the log is compacted into the next N. Commands on the
-same game take turns.
+writer clears it away. Past 64 corrections, the log is compacted into the next N, unless a file
+is in the way. Commands on the same game take turns.
 
 `add`, `players`, `lineups` and `score` read no past events. A correction reads the log, but only
 counts again from the first changed event until, after the last, the same ten are on the court as
@@ -177,9 +179,9 @@ Proved of saving a change:
 - A change is accepted, then synced to the log, then committed by saving `head`, and only then
   acknowledged. Only `new` and changes write files.
 - A log is only written or cut at the end of its committed part.
-- Your own files are left alone, unless they're named like a log. If the log is `events.N` when a
-  change begins, it can only remove `events.0` to `events.N+2`, and never the log that holds the
-  committed events. That's one name more than "Limits" gives: see REVIEWS.md.
+- If the log is `events.N` when a change begins, it can only remove `events.0` to `events.N+1`, even
+  if it then fails or is killed, and never the log that holds the committed events. It only makes
+  another name the game's once it has looked, and found nothing of that name.
 - A command opens the game's folder once, and reaches every file through it. So renaming the folder
   meanwhile can't mix two games.
 - `add`, `players`, `lineups`, `score` and a batch of additions read the contents of no file but `head`.
@@ -194,6 +196,11 @@ Proved of renaming a player:
   with OLD and the same five with NEW. Nobody comes to assist their own basket.
 - It's refused if no event of that side names OLD, or if the two names are ever on the court together
   or one is substituted for the other, and for no other reason. A refused rename writes nothing.
+- When the two names meet, the refusal holds both, and the first event where they do, as it stands.
+
+Proved of warnings:
+- Comparing the game before and after a batch finds every time that was dropped, and no other.
+- A rename is taken for a join exactly when an event of that side names NEW.
 
 Only tested:
 - That a change or a rename survives a kill, a power cut or a disk error whole or not at all, that an
@@ -201,13 +208,17 @@ Only tested:
   is proved. A simulated disk tries each failure at each file operation, including those of compaction
   and recovery, with different changes after it, and with several commands at once. A script kills
   the real program.
+- That a change prints each of its warnings once it's saved, and not otherwise, with the right ids in
+  game order. The model below is compared on these too, and they're tried under kills and disk errors.
+- That compactions resume once a file that's in their way has been moved. Random runs of changes also
+  check that your files are kept from one command to the next.
 - That a command goes through when the disk works, that damaged files are reported, and that a new
   log has the game's permissions.
 - Reading the files of a game from before the clock. What's proved of saving and renaming only covers
   such a game once a compaction has rewritten its log. Two games that the older program saved are in
   test/old_games/.
 - That what you type is read as the change that you meant, and that the right figures are printed. That
-  includes times, the tables, acknowledgments, exit codes, and which event a refusal names. Random
+  includes times, the tables, acknowledgments, exit codes, and which event other refusals name. Random
   games, corrections and renames, with and without a clock, go through every command. The answer, the
   events, the totals and the score are compared with a plain model, which also checks each shot's points.
 
