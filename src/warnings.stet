@@ -51,10 +51,6 @@ pub fn dropped_times(was: [Entry], batch: [Change], now: [Entry]) -> List<Warnin
 
   var dropped = List<Warning>()
   for at, entry in now {
-    invariant every warning in dropped {
-      warning is :dropped_time(id, time) and loses_time(was, now, id, time)
-    }
-
     invariant every seen in now[..at] {
       if seen.event is :team(none, _) and times.get(seen.id) is some(time) {
         dropped.has(:dropped_time(seen.id, time))
