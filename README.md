@@ -29,6 +29,9 @@ would rebound from the bench. Correct both events as one change:
     printf 'amend 5 home sub Gia for Ann\namend 6 home rebound Gia\n' | boxscore final apply
     boxscore final check
 
+In a batch, only the game that's left at the end has to be legal. Blank lines and lines that begin
+with # are skipped.
+
 | `boxscore GAME …` | What it does |
 |-|-|
 | `new` | Starts a game in the folder GAME |
@@ -50,6 +53,8 @@ word, or a number.
     made NAME 1|2|3 [assist NAME]        1 is a free throw
     missed NAME 1|2|3
     rebound|steal|block|turnover|foul NAME
+
+A play needs both lineups, and a substitution has to swap a player who is on for one who is off.
 
 It exits with 1 if a change is refused, 2 for bad input, 3 if a file can't be read or written, 4 for
 damage or a failed check, and 5 if the command was carried out but couldn't print.
@@ -96,6 +101,11 @@ A warning is one line on standard error, given only once the change is saved. St
 exit code are as they would be without it. If a disk error leaves a change in doubt (exit 3), its
 warnings end with "(if the change was saved)".
 
+    boxscore: an old log remains: "final/events.0": permission denied
+
+The change is saved, but a log that a compaction replaced couldn't be removed. Each later change tries
+again.
+
     boxscore: the log wasn't compacted, because events.2 is in the way
 
 Compacting `events.N` would make the name `events.N+2` the game's, and a file or folder of yours has
@@ -116,6 +126,11 @@ them, so it lists every event that it changed, in game order, for you to amend i
 ## Limits
 - `add` doesn't read the log, so it acknowledges an event even if the log is damaged in the middle.
   No command salvages such a log.
+- A command that's killed before it acknowledges, or that says "may or may not have been saved", has
+  made all of its change or none. Look at `events` before repeating an `add` or an `insert`.
+- A comment needs a line of its own, since `#4` is a valid name.
+- Copy a game only between commands, or under `flock -s GAME`. A copy taken during a change can be
+  unusable.
 - A batch has no closing line. If its writer dies between two lines, `apply` commits those that arrived.
 - Copy and restore a game's folder whole, with real copies. An older `head` that's restored alone
   passes `check`, and the next change erases the later events. A copy made of hard links (`cp -al`)
