@@ -101,7 +101,7 @@ A warning is one line on standard error, given only once the change is saved. St
 exit code are as they would be without it. If a disk error leaves a change in doubt (exit 3), its
 warnings end with "(if the change was saved)".
 
-    boxscore: an old log remains: "final/events.0": permission denied
+    boxscore: an old log remains: "final/events.0": the folder isn't empty
 
 The change is saved, but a log that a compaction replaced couldn't be removed. Each later change tries
 again.

@@ -49,6 +49,14 @@ test "a log that's short or missing is neither read nor added to" {
   expect appended(mark, [:deleted(1)]) fails Damaged { .. }
 }
 
+test "the next generation's file is only cleared away once the log has been found whole" {
+  mark = appended(Mark {}, additions(game_of([])))
+  io.save("events.0", io.read("events.0")[..mark.size - 1])
+  io.save("events.1", "it may be all that's left")
+  expect appended(mark, [:deleted(1)]) fails Damaged { .. }
+  expect io.exists("events.1")
+}
+
 test "records that have the right checksum but aren't a game are damage" {
   records = each(bytes.encode(Change.deleted(1)), [0xff])
   io.save("events.0", records)

@@ -1218,3 +1218,67 @@ test "one game meets a hidden change, each warning and a refused rename" with sc
       """
   })
 }
+
+test "an old log that can't be removed is warned of first, until it's gone" with scenarios {
+  with_game(timed_plays, () => {
+    fill_log()
+    _ = ok("amend 4 home made b 3")
+    fill_log()
+    for name in ["events.0", "events.3"] { write_file("game/{name}/notes", "mine") }
+    remains = `an old log remains: "game/events.0": the folder isn't empty`
+    expect run_command("game add home foul b") == warned("added 7\n", remains)
+    expect run_command("game amend 5 home sub g for a") == CommandResult {
+      stdout: "amended 5\n",
+      stderr: """
+        boxscore: {remains}
+        boxscore: event 5 had the time 6:00, and now has none
+        boxscore: {in_the_way("events.3")}
+
+        """,
+    }
+
+    remove_file("game/events.0/notes")
+    expect ok("add home foul b") == "added 8\n"
+  })
+}
+
+test "a scrimmage with no clock is recorded, corrected and read" with scenarios {
+  batch = """
+    # a scrimmage, with no clock
+    add home lineup Ann Bea Cy Di Eve
+    add away lineup #4 7 11 23 30
+
+    add home turnover Cy
+    add away steal #4
+    add away missed #4 2
+    add home block Di
+    add home foul Ann
+    add away made 7 1
+    add away missed 7 1
+    add home made Ann 3 assist Bea
+
+    """
+  scenarios.run(main, autostart: false, () => {
+    expect ok("new") == ""
+    expect ok("apply", batch) == List.filled_by(10, at => "added {at + 1}\n").join("")
+    expect run_command("game insert 7 home sub Fay for Ann")
+      == failure(1, "refused: Ann would be off the court at event 7 (home foul Ann)")
+    expect ok("insert 8 home sub Fay for Cy") == "inserted 11\n"
+    expect ok("lineups") == """
+      SIDE  LINEUP              PTS   FG   3P   FT  REB  AST  STL  BLK  TO  PF  FOR  AGAINST  +/-
+      home  Ann Bea Cy Di Eve     0  0-0  0-0  0-0    0    0    0    1   1   1    0        0    0
+      home  Ann Bea Di Eve Fay    3  1-1  1-1  0-0    0    1    0    0   0   0    3        1   +2
+      away  #4 11 23 30 7         1  0-1  0-0  1-2    0    0    1    0   0   0    1        3   -2
+
+      """
+    expect ok("score") == "SIDE  TOTAL\nhome      3\naway      1\nno period yet\n"
+    expect ok("check") == "ok: the views equal a recomputation from 11 events\n"
+  })
+}
+
+test "a log with no head is reported as damage" with scenarios {
+  scenarios.run(main, autostart: false, () => {
+    write_file("game/events.0", "a log with no head\n")
+    expect run_command("game players") == failure(4, "the game's file head is damaged or missing")
+  })
+}
