@@ -114,8 +114,8 @@ fn rename(folder: io.Folder, wanted: renames.Rename) -> Text {
 }
 
 // This comes before the acknowledgment, so that losing the output doesn't lose a warning.
-fn warn(to_tell: [Warning], caveat: Str = "") {
-  for warning in to_tell {
+fn warn(warnings: [Warning], caveat: Str = "") {
+  for warning in warnings {
     Log.line(system.unquoted_line("boxscore: {report.warning_text(warning)}{caveat}"))
   }
 }

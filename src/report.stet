@@ -27,6 +27,7 @@ pub fn renamed(rename: Rename, count: Size) -> Text {
 
 pub fn warning_text(warning: Warning) -> Text {
   match warning {
+    :old_log_remains(error) => "an old log remains: {error}"
     :not_compacted(obstacle) => "the log wasn't compacted, because {obstacle} is in the way"
     :dropped_time(id, time) => "event {id} had the time {time_text(time)}, and now has none"
     :joined(rename, ids) => {

@@ -17,7 +17,7 @@ import ./ids
 import ./log { Damaged }
 import ./renames { Meeting, Rename }
 import ./same_people
-import ./warnings { Warning }
+import ./warnings { Warning, dropped_times }
 
 pub const head_name = "head"
 
@@ -57,7 +57,7 @@ pub data NoSuchPlayer { rename: Rename }
 
 // The disk failed while the head was being replaced, so either head may be in place. It has the
 // change's warnings, unless the old head was seen to be there still.
-pub data Unconfirmed { error: io.Error, warnings: List<Warning> }
+pub data Unconfirmed { error: io.Error, warnings: List<Warning> = [] }
 
 // Changes that are on the disk.
 pub data Saved { batch: List<Change>, warnings: List<Warning> }
@@ -75,7 +75,7 @@ pub fn create(folder: io.Folder) {
 
   _lock = folder.lock(shared: false)
   if holds_game_files(folder) { fail WrongFolder.holds_a_game }
-  save_head(folder, Head {}, to_tell: [])
+  save_head(folder, Head {})
 }
 
 // Reads the saved views, and none of the events.
@@ -189,7 +189,7 @@ pub fn commit(folder: io.Folder, requests: [Request]) -> Saved {
     if gives_ids(past, 1, first_id) { changes.join_ids(past, batch, 1, first_id, head.next_id) }
   }
 
-  var to_tell = List<Warning>()
+  var warnings = List<Warning>()
   if requests.all(request => request is :add(_)) {
     entries = changes.added_entries(batch)
     prove every past: [Change] { replayed([], past + batch) == replayed([], past) + entries }
@@ -212,12 +212,12 @@ pub fn commit(folder: io.Folder, requests: [Request]) -> Saved {
       if was_found(folder, past, logged) { is_right(head.box, replayed([], past + batch)) }
     }
 
-    to_tell = warnings.dropped_times(was, batch, now)
-    head.mark = log_corrections(folder, head.mark, batch, now, edit to_tell)
+    (mark, log_warnings) = log_corrections(folder, head.mark, batch, now)
+    head.mark = mark
+    warnings = dropped_times(was, batch, now) + log_warnings
   }
 
-  publish(folder, head, to_tell)
-  Saved { batch, warnings: to_tell }
+  publish(folder, head, Saved { batch, warnings })
 }
 
 // Amends every event that names the player, as one commit.
@@ -310,12 +310,13 @@ pub fn rename(folder: io.Folder, wanted: Rename) -> Saved {
   }
 
   head.box.correct(was, now)
-  var to_tell = List<Warning>()
+  var warnings = List<Warning>()
   if wanted.joins(was) {
-    to_tell.push(:joined(wanted, batch.map(change => change.id())))
+    warnings.push(:joined(wanted, batch.map(change => change.id())))
   }
 
-  head.mark = log_corrections(folder, head.mark, batch, now, edit to_tell)
+  (mark, log_warnings) = log_corrections(folder, head.mark, batch, now)
+  head.mark = mark
   prove every past: [Change], logged: [Change] {
     if was_found(folder, past, logged) {
       last read_head(_) returned first
@@ -327,34 +328,44 @@ pub fn rename(folder: io.Folder, wanted: Rename) -> Saved {
     changes.join([], logged, batch)
   }
 
-  publish(folder, head, to_tell)
-  Saved { batch, warnings: to_tell }
+  publish(folder, head, Saved { batch, warnings: warnings + log_warnings })
 }
 
-// Writes a batch that leaves the game `now`, and returns the mark that would commit it.
+// Writes a batch that leaves the game `now`. Returns the mark that would commit it, and a warning
+// if the log is due for a compaction and can't have one.
 fn log_corrections(
   folder: io.Folder,
   mark: log.Mark,
   batch: [Change],
   now: [Entry],
-  edit to_tell: List<Warning>,
-) -> log.Mark {
+) -> (log.Mark, List<Warning>) {
+  var warnings = List<Warning>()
   if mark.corrections_with(batch) > log.max_corrections {
     match log.obstacle_to_compaction(folder, mark) {
-      some(name) => to_tell.push(:not_compacted(name))
-      none => return log.compact(folder, mark, now, like: head_name)
+      some(name) => warnings.push(:not_compacted(name))
+      none => return (log.compact(folder, mark, now, like: head_name), [])
     }
   }
 
-  log.append(folder, mark, batch, like: head_name)
+  (log.append(folder, mark, batch, like: head_name), warnings)
 }
 
 // Commits what the head covers.
-fn publish(folder: io.Folder, head: Head, to_tell: [Warning]) {
-  save_head(folder, head, to_tell)
+fn publish(folder: io.Folder, head: Head, take saved: Saved) -> Saved {
+  save_head(folder, head) catch failure {
+    // If only the last sync failed, the change shows, and repeating it would warn of nothing.
+    fail Unconfirmed {
+      ..failure,
+      warnings: if may_show(folder, head) { saved.warnings } else { [] },
+    }
+  }
 
   // The change is committed whatever happens here, and the next one tries this again.
-  log.remove_older(folder, head.mark) catch e { Log.line("boxscore: an old log remains: {e}") }
+  log.remove_older(folder, head.mark) catch error {
+    saved.warnings.insert(0, :old_log_remains(error))
+  }
+
+  saved
 }
 
 fn holds_game_files(folder: io.Folder) -> Bool {
@@ -368,20 +379,24 @@ spec fn is_file_of(head: Head, saved: [u8]) -> Bool {
     and bytes.spells(saved[4..], head)
 }
 
-fn save_head(folder: io.Folder, head: Head, to_tell: [Warning]) {
+fn file_of(head: Head) -> List<u8> {
+  body = bytes.encode(head)
+  concat([crc.crc32c(0, body).le_bytes(), body])
+}
+
+fn save_head(folder: io.Folder, head: Head) {
   claim before io.Folder.save(_, name, saved, _, durable) {
     name == head_name and is_file_of(head, saved) and durable
   }
 
   claim if succeeds { io.Folder.save returned _ }
 
-  body = bytes.encode(head)
-  contents = concat([crc.crc32c(0, body).le_bytes(), body])
-  folder.save(head_name, contents) catch error {
-    // If only the last sync failed, the change shows, and repeating it would warn of nothing.
-    may_show = (folder.read(head_name) == contents) catch _ { true }
-    fail Unconfirmed { error, warnings: if may_show { to_tell } else { [] } }
-  }
+  folder.save(head_name, file_of(head)) catch error { fail Unconfirmed { error } }
+}
+
+// Whether this may be the head that's in place. It's only false if another is seen there.
+fn may_show(folder: io.Folder, head: Head) -> Bool {
+  (folder.read(head_name) == file_of(head)) catch _ { true }
 }
 
 fn read_head(folder: io.Folder) -> Head {

@@ -1,10 +1,12 @@
 // What a scorekeeper should be told about a change that was saved all the same.
+import io
 import ./changes { Change, replayed }
 import ./events { Entry, Id, Time }
 import ./ids { has_distinct_ids }
 import ./renames { Rename }
 
 pub type Warning =
+  | old_log_remains(error: io.Error)
   | not_compacted(obstacle: Text)
   | dropped_time(id: Id, time: Time)
   | joined(rename: Rename, ids: List<Id>)
