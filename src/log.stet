@@ -7,6 +7,7 @@ import crc
 import io
 import ./changes { Change, can_replay, replayed }
 import ./events { Entry }
+import ./rebuild { Rebuild }
 
 // Reading a log may search the game once for each correction, so it's compacted past this many.
 pub const max_corrections = 64
@@ -235,7 +236,7 @@ fn replay(records: [u8]) -> List<Entry>? {
     }
   }
 
-  var rebuild = changes.Rebuild(), at = 0
+  var rebuild = Rebuild(), at = 0
   spec var count = 0
   while at < records.size {
     invariant count >= 0
