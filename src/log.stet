@@ -47,36 +47,79 @@ pub fn generation_of(name: Str) -> Size? {
   if name == file_name(generation) { generation } else { none }
 }
 
-// Whether the name is the game's: that of its log, of an earlier one or of the next.
+// Whether the name is the game's: that of its log, of an earlier one or of its spare. Any other is
+// free for a scorekeeper's own files.
 pub spec fn Mark.owns(self, name: Str) -> Bool {
   generation_of(name) is some(generation) and generation <= @generation + 1
 }
 
+// The empty log that a compaction would fill. It has the last of the game's names.
+fn Mark.spare(self) -> Mark {
+  claim every name: Text {
+    @owns(name) == (generation_of(name) is some(generation) and generation <= result.generation)
+  }
+
+  Mark { generation: @generation + 1 }
+}
+
+// After a compaction the spare is the log, and needs a spare of its own. Returns that name if
+// something already has it.
+pub fn obstacle_to_compaction(folder: io.Folder, mark: Mark) -> Text? {
+  compacted = mark.spare()
+  name = file_name(compacted.spare().generation)
+  if folder.exists(name) { name } else { none }
+}
+
 fn Mark.damage(self) -> Damaged { Damaged { file: file_name(@generation) } }
 
-// Clears away what was never committed, writes changes after the mark, and returns the mark that
-// would commit them. If the mark commits nothing, its file is made afresh, with the permissions of
-// the file `like`.
-pub fn append(
-  folder: io.Folder,
-  mark: Mark,
-  added: [Change],
-  like: Str,
-  is_compaction: Bool = false,
-) -> Mark {
-  // The mark's file is left with its committed part, and then the records of the changes.
+pub fn Mark.corrections_with(self, added: [Change]) -> Size {
+  @corrections + added.count(change => change is not :added(_))
+}
+
+// Writes changes after the mark, and returns the mark that would commit them. A game's first log
+// gets the permissions of the file `like`.
+pub fn append(folder: io.Folder, mark: Mark, added: [Change], like: Str) -> Mark {
+  claim before write(_, start, written) { start == mark and written == added }
+  claim before io.Folder.create_new(_, _, replacing) { replacing == like }
+
+  // It removes only what an unfinished compaction could have left, or a log with nothing committed.
+  claim before remove_log(_, name) {
+    name == file_name(mark.generation + 1)
+      or (name == file_name(mark.generation) and mark.size == 0)
+  }
+
+  // The log is opened first, so that nothing is cleared away from a game that's damaged.
+  file = open_at(folder, mark, like)
+  remove_unfinished_compaction(folder, mark)
+  write(file, mark, added)
+}
+
+// Writes the game as it stands to the spare, and returns the mark that would commit that. The old
+// file is left alone, since it's the committed one until then. The new one gets its permissions, or
+// those of the file `like` if the mark commits nothing.
+pub fn compact(folder: io.Folder, mark: Mark, game: [Entry], like: Str) -> Mark {
+  claim before write(_, start, added) {
+    start.generation == mark.generation + 1
+      and start.covers([])
+      and can_replay([], added)
+      and replayed([], added) == game
+  }
+
+  claim before remove_log(_, name) { name == file_name(mark.generation + 1) }
+
+  replaced = if mark.size == 0 { "{like}" } else { file_name(mark.generation) }
+  file = open_at(folder, mark.spare(), like: replaced)
+  write(file, mark.spare(), changes.additions(game))
+}
+
+// Opens the mark's file for writing, with just its committed part left in it. If there's no such
+// part, the file is made afresh, with the permissions of the file `like`.
+fn open_at(folder: io.Folder, mark: Mark, like: Str) -> io.File {
   spec name = folder.name_of(file_name(mark.generation))
-  claim before io.File.resize(file, size) {
-    file.name == name and size == mark.size and not io.File.write_at called
-  }
+  claim if succeeds { result.name == name }
+  claim before io.File.resize(file, size) { file.name == name and size == mark.size }
 
-  claim before io.File.write_at(file, at, records) {
-    file.name == name and at == mark.size and records == records_of(added)
-  }
-
-  // Both the records and the file's name are on the disk when it returns.
-  claim if succeeds { io.File.sync returned _ }
-  claim before io.File.sync(file) { file.name == name and io.File.write_at returned _ }
+  // A new file's name is on the disk when it returns.
   claim if succeeds and mark.size == 0 { io.Folder.sync returned _ }
   claim before io.Folder.sync(_, synced) { synced == "" and io.Folder.create_new returned _ }
 
@@ -84,12 +127,39 @@ pub fn append(
   claim before io.Folder.open_to_write(_, _, create) { not create }
   claim before io.Folder.create_new(_, _, replacing) { replacing == like }
 
-  // It removes only what an unfinished compaction could have left, or a log with nothing committed.
-  // During a compaction, the name after the mark's isn't the game's yet.
-  claim before remove_log(_, log_name) {
-    (log_name == file_name(mark.generation + 1) and not is_compaction)
-      or (log_name == file_name(mark.generation) and mark.size == 0)
+  if mark.size == 0 { create_log(folder, mark, like) } else { reopen_log(folder, mark) }
+}
+
+fn create_log(folder: io.Folder, mark: Mark, like: Str) -> io.File {
+  name = file_name(mark.generation)
+  remove_log(folder, name)
+  file = folder.create_new(name, replacing: like)
+  folder.sync()
+  file
+}
+
+// Cuts off the torn end that a killed write may have left.
+fn reopen_log(folder: io.Folder, mark: Mark) -> io.File {
+  name = file_name(mark.generation)
+  file = folder.open_to_write(name, create: false) catch io.Error { reason: :missing, .. } {
+    fail mark.damage()
   }
+
+  size = file.size()
+  if size < mark.size { fail mark.damage() }
+  if size > mark.size { file.resize(mark.size) }
+  file
+}
+
+// Puts the changes' records on the disk, just after the mark, and returns the mark that would
+// commit them.
+fn write(file: io.File, mark: Mark, added: [Change]) -> Mark {
+  claim before io.File.write_at(written, at, records) {
+    written.name == file.name and at == mark.size and records == records_of(added)
+  }
+
+  claim if succeeds { io.File.sync returned _ }
+  claim before io.File.sync(synced) { synced.name == file.name and io.File.write_at returned _ }
 
   claim if succeeds { result.generation == mark.generation }
   claim every history: [Change] {
@@ -105,24 +175,6 @@ pub fn append(
   }
 
   records = encode(added)
-  file = if mark.size == 0 {
-    create_log(folder, file_name(mark.generation), like)
-  } else {
-    folder.open_to_write(
-      file_name(mark.generation),
-      create: false,
-    ) catch io.Error { reason: :missing, .. } {
-      fail mark.damage()
-    }
-  }
-
-  size = file.size()
-  if size < mark.size { fail mark.damage() }
-  if size > mark.size { file.resize(mark.size) }
-  if not is_compaction {
-    remove_logs(folder, generation => generation == mark.generation + 1)
-  }
-
   file.write_at(mark.size, records)
   file.sync()
   Mark {
@@ -133,42 +185,8 @@ pub fn append(
   }
 }
 
-fn create_log(folder: io.Folder, name: Str, like: Str) -> io.File {
-  remove_log(folder, name)
-  file = folder.create_new(name, replacing: like)
-  folder.sync()
-  file
-}
-
-pub fn Mark.corrections_with(self, added: [Change]) -> Size {
-  @corrections + added.count(change => change is not :added(_))
-}
-
-// A compaction makes one more name the game's. Returns that name if something already has it.
-pub fn obstacle_to_compaction(folder: io.Folder, mark: Mark) -> Text? {
-  name = file_name(mark.generation + 2)
-  if folder.exists(name) { name } else { none }
-}
-
-// Writes the game as it stands to the next generation's file, and returns the mark that would
-// commit that. The old file is left alone, since it's the committed one until then. The new one
-// gets its permissions, or those of the file `like` if the mark commits nothing.
-pub fn compact(folder: io.Folder, mark: Mark, game: [Entry], like: Str) -> Mark {
-  claim before append(_, start, added) {
-    start.generation == mark.generation + 1
-      and start.covers([])
-      and can_replay([], added)
-      and replayed([], added) == game
-  }
-
-  replaced = if mark.size == 0 { "{like}" } else { file_name(mark.generation) }
-  append(
-    folder,
-    Mark { generation: mark.generation + 1 },
-    changes.additions(game),
-    like: replaced,
-    is_compaction: true,
-  )
+fn remove_unfinished_compaction(folder: io.Folder, mark: Mark) {
+  remove_logs(folder, generation => generation == mark.spare().generation)
 }
 
 // Removes the logs that compactions have replaced.

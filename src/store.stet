@@ -108,19 +108,23 @@ pub fn read_snapshot(folder: io.Folder) -> Snapshot {
 pub fn commit(folder: io.Folder, requests: [Request]) -> Saved {
   // Nothing is acknowledged until it's committed, or committed until it's in the log.
   claim if succeeds { io.Folder.save returned _ }
-  claim before save_head(_, head) { last log.append returned mark and head.mark == mark }
+  claim before save_head(_, head) { last log.write returned mark and head.mark == mark }
 
   // It waits for its turn before it looks.
   claim before read_head(_) { io.Folder.lock(shared: false) returned _ }
 
   // So that the calls which these claims name are the only ones.
   claim read_head.calls.size <= 1 and changes.number.calls.size <= 1
-  claim log.append.calls.size <= 1 and save_head.calls.size <= 1
+  claim log.open_at.calls.size <= 1 and log.write.calls.size <= 1 and save_head.calls.size <= 1
 
   // The changes either follow the committed ones, or the whole game goes to the next generation.
-  claim before log.append(_, start, _) {
+  claim before log.open_at(_, start, _) {
     last read_head(_) returned head
       and (start == head.mark or start.generation == head.mark.generation + 1)
+  }
+
+  claim before log.write(file, start, _) {
+    any log.open_at(_, end, _) returned opened { end == start and opened.name == file.name }
   }
 
   // If the folder was right, the new head is right for the old changes followed by the new ones,
@@ -128,7 +132,7 @@ pub fn commit(folder: io.Folder, requests: [Request]) -> Saved {
   claim before save_head(_, head) {
     last read_head(_) returned was
       and last changes.number(_, _) returned batch
-      and last log.append(_, start, added) returned _
+      and last log.write(_, start, added) returned _
       and every past: [Change], logged: [Change] {
         if was_found(folder, past, logged) {
           head.stands_for(past + batch, if start == was.mark { logged + added } else { added })
@@ -146,7 +150,8 @@ pub fn commit(folder: io.Folder, requests: [Request]) -> Saved {
   // They're only refused if they name a missing event or leave an illegal game, and then nothing is
   // written.
   claim if fails NoSuchEvent(_) or fails Illegal(_) {
-    log.append never called
+    log.open_at never called
+      and log.write never called
       and save_head never called
       and last changes.number(_, _) returned batch
       and carries_out(batch, requests)
@@ -169,7 +174,7 @@ pub fn commit(folder: io.Folder, requests: [Request]) -> Saved {
   }
 
   // A change is only written once the box score has accepted it.
-  claim before log.append(_, _, _) { BoxScore.record returned _ or BoxScore.correct returned _ }
+  claim before log.open_at(_, _, _) { BoxScore.record returned _ or BoxScore.correct returned _ }
 
   // New events at the end of the game don't need the earlier ones.
   claim if requests.all(request => request is :add(_)) { log.read never called }
@@ -225,14 +230,18 @@ pub fn rename(folder: io.Folder, wanted: Rename) -> Saved {
   // It takes its turn, and writes in the same order as `commit`. One head commits all of it.
   claim before read_head(_) { io.Folder.lock(shared: false) returned _ }
   claim read_head.calls.size <= 1 and changes.amendments.calls.size <= 1
-  claim log.append.calls.size <= 1 and save_head.calls.size <= 1
-  claim before log.append(_, start, _) {
+  claim log.open_at.calls.size <= 1 and log.write.calls.size <= 1 and save_head.calls.size <= 1
+  claim before log.open_at(_, start, _) {
     BoxScore.correct returned _
       and last read_head(_) returned head
       and (start == head.mark or start.generation == head.mark.generation + 1)
   }
 
-  claim before save_head(_, head) { last log.append returned mark and head.mark == mark }
+  claim before log.write(file, start, _) {
+    any log.open_at(_, end, _) returned opened { end == start and opened.name == file.name }
+  }
+
+  claim before save_head(_, head) { last log.write returned mark and head.mark == mark }
   claim before log.remove_older(_, mark) {
     last save_head(_, head) returned _ and head.mark == mark
   }
@@ -247,7 +256,7 @@ pub fn rename(folder: io.Folder, wanted: Rename) -> Saved {
   claim before save_head(_, head) {
     last read_head(_) returned was
       and last changes.amendments(_, _) returned batch
-      and last log.append(_, start, added) returned _
+      and last log.write(_, start, added) returned _
       and head.next_id == was.next_id
       and every past: [Change], logged: [Change] {
         if was_found(folder, past, logged) {
@@ -278,7 +287,7 @@ pub fn rename(folder: io.Folder, wanted: Rename) -> Saved {
   }
 
   claim if fails NoSuchPlayer(_) or fails Meeting(_) or fails Illegal(_) {
-    log.append never called and save_head never called
+    log.open_at never called and log.write never called and save_head never called
   }
 
   _lock = folder.lock(shared: false)
@@ -320,7 +329,7 @@ pub fn rename(folder: io.Folder, wanted: Rename) -> Saved {
   prove every past: [Change], logged: [Change] {
     if was_found(folder, past, logged) {
       last read_head(_) returned first
-        and last log.append(_, start, added) returned _
+        and last log.write(_, start, added) returned _
         and head.mark.covers(if start == first.mark { logged + added } else { added })
         and replayed([], if start == first.mark { logged + added } else { added }) == now
     }
