@@ -205,8 +205,29 @@ fn find(game: [Entry], id: Id) -> Int {
   game.find_last_where(entry => entry.id == id) else fail NoSuchEvent { id }
 }
 
+// Whatever changes came before a batch, it carries on from the game that they left.
+pub proof fn a_batch_carries_on(batch: [Change]) {
+  claim every past: [Change] {
+    replayed([], past + batch) == replayed(replayed([], past), batch)
+      and can_replay([], past + batch)
+        == (can_replay([], past) and can_replay(replayed([], past), batch))
+  } by {
+    join([], past, batch)
+  }
+}
+
+// So do its ids, if it starts at the one that was next.
+pub proof fn numbering_carries_on(batch: [Change], from: Int, to: Int) {
+  require gives_ids(batch, from, to)
+  claim every past: [Change] {
+    if gives_ids(past, 1, from) { gives_ids(past + batch, 1, to) }
+  } by {
+    join_ids(past, batch, 1, from, to)
+  }
+}
+
 // Numbering carries on from one batch to the next.
-pub proof fn join_ids(first: [Change], second: [Change], from: Int, middle: Int, to: Int) {
+proof fn join_ids(first: [Change], second: [Change], from: Int, middle: Int, to: Int) {
   require gives_ids(first, from, middle), gives_ids(second, middle, to)
   claim gives_ids(first + second, from, to)
 

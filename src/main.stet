@@ -39,18 +39,19 @@ claim never uses files except [run]
 
 // Each kind of write has one way in, whose claims say what it writes.
 claim never uses io.Folder.save except [store.save_head]
-claim never uses store.save_head except [store.create, store.commit, store.rename]
+claim never uses store.save_change except [store.commit, store.rename]
+claim never uses store.save_head except [store.create, store.save_change]
 claim never uses io.Folder.open_to_write except [log.open_at]
 claim never uses io.Folder.create_new except [log.open_at]
 claim never uses io.File.resize except [log.open_at]
 claim never uses io.File.write_at except [log.write]
 claim never uses log.open_at except [log.append, log.compact]
 claim never uses log.write except [log.append, log.compact]
-claim never uses log.append except [store.commit, store.rename]
-claim never uses log.compact except [store.commit, store.rename]
+claim never uses log.append except [store.save_change]
+claim never uses log.compact except [store.save_change]
 claim never uses io.Folder.remove except [log.remove_log]
 claim never uses log.remove_log except [log.append, log.compact, log.remove_older]
-claim never uses log.remove_older except [store.commit, store.rename]
+claim never uses log.remove_older except [store.save_change]
 
 // Records a basketball game in the folder GAME, and keeps its players' and lineups' totals.
 // An EVENT is period TIME, or end, or else [TIME] home|away and then one of these:

@@ -36,11 +36,25 @@ spec fn Head.stands_for(self, past: [Change], logged: [Change]) -> Bool {
     and gives_ids(past, 1, @next_id)
 }
 
-// The same of the head that was read from the folder, and of what was read from its log.
+// The same, where `logged` is what every read of the folder's log has found.
+spec fn Head.matches(self, folder: io.Folder, past: [Change], logged: [Change]) -> Bool {
+  @stands_for(past, logged) and log.holds(folder, @mark, logged)
+}
+
+// The same of the head that was read from the folder.
 spec fn was_found(folder: io.Folder, past: [Change], logged: [Change]) -> Bool {
-  last read_head(_) returned head
-    and head.stands_for(past, logged)
-    and log.holds(folder, head.mark, logged)
+  last read_head(_) returned head and head.matches(folder, past, logged)
+}
+
+// What the log holds once `added` is written from `start`, if it held `logged` up to the mark
+// `was`. A compaction starts elsewhere, in a new log.
+spec fn logged_after(
+  was: log.Mark,
+  logged: [Change],
+  start: log.Mark,
+  added: [Change],
+) -> [Change] {
+  if start == was { logged + added } else { added }
 }
 
 // Whether nothing was found under any name that the new mark adds to the game's.
@@ -103,19 +117,39 @@ pub fn read_snapshot(folder: io.Folder) -> Snapshot {
   Snapshot { game: log.read(folder, head.mark), box: head.box }
 }
 
-// Makes all of the changes or none, and returns them once they're on the disk. Only the game that
-// they leave has to be legal, so a substitution can be corrected along with the plays that follow.
-pub fn commit(folder: io.Folder, requests: [Request]) -> Saved {
-  // Nothing is acknowledged until it's committed, or committed until it's in the log.
-  claim if succeeds { io.Folder.save returned _ }
-  claim before save_head(_, head) { last log.write returned mark and head.mark == mark }
+// What a command wants saved.
+type Wanted = requests([Request]) | rename(Rename)
 
-  // It waits for its turn before it looks.
-  claim before read_head(_) { io.Folder.lock(shared: false) returned _ }
+// A change that has been accepted, and is still to be saved.
+data Draft {
+  batch: List<Change>,
+  corrected: List<Entry>? = none,  // The game that it leaves. Additions at the end don't need it.
+  warnings: List<Warning> = [],
+}
 
+// Whether the draft can follow the committed changes `past`, and the head's totals and next id are
+// right for the game that it leaves.
+spec fn Draft.follows(self, past: [Change], head: Head) -> Bool {
+  game = replayed([], past + @batch)
+  can_replay([], past + @batch)
+    and is_right(head.box, game)
+    and gives_ids(past + @batch, 1, head.next_id)
+    and if @corrected is some(now) { now == game }
+}
+
+// Every change is saved here, so these claims cover both `commit` and `rename`. Those two, below,
+// differ only in how they make their draft.
+fn save_change(folder: io.Folder, wanted: Wanted) -> Saved {
   // So that the calls which these claims name are the only ones.
-  claim read_head.calls.size <= 1 and changes.number.calls.size <= 1
-  claim log.open_at.calls.size <= 1 and log.write.calls.size <= 1 and save_head.calls.size <= 1
+  claim read_head.calls.size <= 1 and draft_of.calls.size <= 1 and save_head.calls.size <= 1
+  claim log.open_at.calls.size <= 1 and log.write.calls.size <= 1
+
+  // It waits for its turn before it looks, and touches no log until the box score has accepted it.
+  claim before read_head(_) { io.Folder.lock(shared: false) returned _ }
+  claim before log.open_at(_, _, _) { BoxScore.record returned _ or BoxScore.correct returned _ }
+  claim if fails NoSuchEvent(_) or fails NoSuchPlayer(_) or fails Meeting(_) or fails Illegal(_) {
+    log.open_at never called and log.write never called and save_head never called
+  }
 
   // The changes either follow the committed ones, or the whole game goes to the next generation.
   claim before log.open_at(_, start, _) {
@@ -127,37 +161,21 @@ pub fn commit(folder: io.Folder, requests: [Request]) -> Saved {
     any log.open_at(_, end, _) returned opened { end == start and opened.name == file.name }
   }
 
+  // Nothing is committed until it's in the log, or acknowledged until it's committed.
+  claim before save_head(_, head) { last log.write returned mark and head.mark == mark }
+  claim if succeeds {
+    io.Folder.save returned _ and last draft_of returned draft and result.batch == draft.batch
+  }
+
   // If the folder was right, the new head is right for the old changes followed by the new ones,
   // and for what its log then holds.
   claim before save_head(_, head) {
     last read_head(_) returned was
-      and last changes.number(_, _) returned batch
+      and last draft_of returned draft
       and last log.write(_, start, added) returned _
       and every past: [Change], logged: [Change] {
         if was_found(folder, past, logged) {
-          head.stands_for(past + batch, if start == was.mark { logged + added } else { added })
-        }
-      }
-  }
-
-  // The changes that it reports are those, and they're the ones that were asked for.
-  claim if succeeds {
-    last changes.number(_, _) returned batch and result.batch == batch
-  }
-
-  claim if succeeds { carries_out(result.batch, requests) }
-
-  // They're only refused if they name a missing event or leave an illegal game, and then nothing is
-  // written.
-  claim if fails NoSuchEvent(_) or fails Illegal(_) {
-    log.open_at never called
-      and log.write never called
-      and save_head never called
-      and last changes.number(_, _) returned batch
-      and carries_out(batch, requests)
-      and every past: [Change], logged: [Change] {
-        if was_found(folder, past, logged) {
-          not (can_replay([], past + batch) and is_legal(Court {}, replayed([], past + batch)))
+          head.stands_for(past + draft.batch, logged_after(was.mark, logged, start, added))
         }
       }
   }
@@ -173,190 +191,54 @@ pub fn commit(folder: io.Folder, requests: [Request]) -> Saved {
     last read_head(_) returned was and takes_only_free_names(was.mark, head.mark)
   }
 
-  // A change is only written once the box score has accepted it.
-  claim before log.open_at(_, _, _) { BoxScore.record returned _ or BoxScore.correct returned _ }
-
-  // New events at the end of the game don't need the earlier ones.
-  claim if requests.all(request => request is :add(_)) { log.read never called }
-
   _lock = folder.lock(shared: false)
   var head = read_head(folder)
-  spec first_id = head.next_id
-  spec first_box = head.box
-  batch = changes.number(requests, edit head.next_id)
-  prove every past: [Change] {
-    replayed([], past + batch) == replayed(replayed([], past), batch)
-      and can_replay([], past + batch)
-        == (can_replay([], past) and can_replay(replayed([], past), batch))
-      and if gives_ids(past, 1, first_id) { gives_ids(past + batch, 1, head.next_id) }
-  } by {
-    changes.join([], past, batch)
-    if gives_ids(past, 1, first_id) { changes.join_ids(past, batch, 1, first_id, head.next_id) }
-  }
-
-  var warnings = List<Warning>()
-  if requests.all(request => request is :add(_)) {
-    entries = changes.added_entries(batch)
-    prove every past: [Change] { replayed([], past + batch) == replayed([], past) + entries }
-    head.box.record(entries)
-    prove every past: [Change] {
-      if is_right(first_box, replayed([], past)) { is_right(head.box, replayed([], past + batch)) }
-    }
-
-    head.mark = log.append(folder, head.mark, batch, like: head_name)
-  } else {
-    was = log.read(folder, head.mark)
-    var now = copy was
-    changes.apply_all(edit now, batch)
-    head.box.correct(was, now)
-    prove every past: [Change], logged: [Change] {
-      if was_found(folder, past, logged) { was == replayed([], past) }
-    }
-
-    prove every past: [Change], logged: [Change] {
-      if was_found(folder, past, logged) { is_right(head.box, replayed([], past + batch)) }
-    }
-
-    (mark, log_warnings) = log_corrections(folder, head.mark, batch, now)
-    head.mark = mark
-    warnings = dropped_times(was, batch, now) + log_warnings
-  }
-
-  publish(folder, head, Saved { batch, warnings })
-}
-
-// Amends every event that names the player, as one commit.
-pub fn rename(folder: io.Folder, wanted: Rename) -> Saved {
-  // It takes its turn, and writes in the same order as `commit`. One head commits all of it.
-  claim before read_head(_) { io.Folder.lock(shared: false) returned _ }
-  claim read_head.calls.size <= 1 and changes.amendments.calls.size <= 1
-  claim log.open_at.calls.size <= 1 and log.write.calls.size <= 1 and save_head.calls.size <= 1
-  claim before log.open_at(_, start, _) {
-    BoxScore.correct returned _
-      and last read_head(_) returned head
-      and (start == head.mark or start.generation == head.mark.generation + 1)
-  }
-
-  claim before log.write(file, start, _) {
-    any log.open_at(_, end, _) returned opened { end == start and opened.name == file.name }
-  }
-
-  claim before save_head(_, head) { last log.write returned mark and head.mark == mark }
-  claim before log.remove_older(_, mark) {
-    last save_head(_, head) returned _ and head.mark == mark
-  }
-
-  claim if succeeds { io.Folder.save returned _ }
-  claim before log.remove_log(_, name) { last read_head(_) returned head and head.mark.owns(name) }
-  claim before save_head(_, head) {
-    last read_head(_) returned was and takes_only_free_names(was.mark, head.mark)
-  }
-
-  // If the folder was right, the new head is right for the renamed game, and no id is spent.
-  claim before save_head(_, head) {
-    last read_head(_) returned was
-      and last changes.amendments(_, _) returned batch
-      and last log.write(_, start, added) returned _
-      and head.next_id == was.next_id
-      and every past: [Change], logged: [Change] {
-        if was_found(folder, past, logged) {
-          head.stands_for(past + batch, if start == was.mark { logged + added } else { added })
-            and wanted.turns(replayed([], past), replayed([], past + batch))
-        }
-      }
-  }
-
-  // It counts the events that had the old name, and is refused if none did.
-  claim every past: [Change], logged: [Change] {
-    if was_found(folder, past, logged) {
-      count = replayed([], past).count(entry => wanted.touches(entry.event))
-      (if succeeds { result.batch.size == count and count > 0 })
-        and if fails NoSuchPlayer(_) { count == 0 }
-    }
-  }
-
-  // Otherwise it's only refused if the two names meet on the court, and then it quotes the first
-  // event where they do, as that stands in the game.
-  claim every past: [Change], logged: [Change] {
-    if was_found(folder, past, logged) and (fails Meeting(_) or fails Illegal(_)) {
-      same_people.ever_meet(wanted, replayed([], past))
-        and fails Meeting(meeting)
-        and meeting.rename == wanted
-        and same_people.first_meet_at(wanted, replayed([], past), meeting.entry)
-    }
-  }
-
-  claim if fails NoSuchPlayer(_) or fails Meeting(_) or fails Illegal(_) {
-    log.open_at never called and log.write never called and save_head never called
-  }
-
-  _lock = folder.lock(shared: false)
-  var head = read_head(folder)
-  was = log.read(folder, head.mark)
-  prove every past: [Change], logged: [Change] {
-    if was_found(folder, past, logged) { was == replayed([], past) and ids.has_distinct_ids(was) }
-  } by {
-    ids.no_two_events_share_an_id(past, head.next_id)
-  }
-
-  now = wanted.applied_to(was)
-  prove if is_legal(Court {}, was) { is_legal(Court {}, now) } by {
-    same_people.only_a_meeting_is_refused(wanted, was, now)
-  }
-
-  batch = changes.amendments(was, now)
-  proof renames.only_the_named_events_change(wanted, was, now)
-  if batch.is_empty() { fail NoSuchPlayer { rename: wanted } }
-  prove every past: [Change], logged: [Change] {
-    if was_found(folder, past, logged) {
-      can_replay([], past + batch)
-        and replayed([], past + batch) == now
-        and gives_ids(past + batch, 1, head.next_id)
-    }
-  } by {
-    changes.join([], past, batch)
-    changes.join_ids(past, batch, 1, head.next_id, head.next_id)
-  }
-
-  head.box.correct(was, now)
-  var warnings = List<Warning>()
-  if wanted.joins(was) {
-    warnings.push(:joined(wanted, batch.map(change => change.id())))
-  }
-
-  (mark, log_warnings) = log_corrections(folder, head.mark, batch, now)
+  draft = draft_of(folder, edit head, wanted)
+  proof changes.a_batch_carries_on(draft.batch)
+  (mark, log_warnings) = write_log(folder, head.mark, draft)
   head.mark = mark
-  prove every past: [Change], logged: [Change] {
-    if was_found(folder, past, logged) {
-      last read_head(_) returned first
-        and last log.write(_, start, added) returned _
-        and head.mark.covers(if start == first.mark { logged + added } else { added })
-        and replayed([], if start == first.mark { logged + added } else { added }) == now
-    }
-  } by {
-    changes.join([], logged, batch)
-  }
-
-  publish(folder, head, Saved { batch, warnings: warnings + log_warnings })
+  publish(folder, head, Saved { batch: draft.batch, warnings: draft.warnings + log_warnings })
 }
 
-// Writes a batch that leaves the game `now`. Returns the mark that would commit it, and a warning
-// if the log is due for a compaction and can't have one.
-fn log_corrections(
-  folder: io.Folder,
-  mark: log.Mark,
-  batch: [Change],
-  now: [Entry],
-) -> (log.Mark, List<Warning>) {
+// Accepts or refuses a change, and brings all of the head but its mark up to date with it.
+fn draft_of(folder: io.Folder, edit head: Head, wanted: Wanted) -> Draft {
+  claim every past: [Change], logged: [Change] {
+    if succeeds and (old head).matches(folder, past, logged) { result.follows(past, head) }
+  }
+
+  match wanted {
+    :requests(requests) => draft_requests(folder, edit head, requests)
+    :rename(renaming) => draft_rename(folder, edit head, renaming)
+  }
+}
+
+// Returns the mark that would commit the draft, and a warning if the log is due for a compaction
+// and can't have one.
+fn write_log(folder: io.Folder, mark: log.Mark, draft: Draft) -> (log.Mark, List<Warning>) {
+  // Whether or not it's compacted, the log then gives the game that the draft leaves.
+  claim every logged: [Change] {
+    game = replayed(replayed([], logged), draft.batch)
+    if succeeds
+        and mark.covers(logged)
+        and can_replay(replayed([], logged), draft.batch)
+        and (if draft.corrected is some(now) { now == game }) {
+      last log.write(_, start, added) returned _
+        and result.0.covers(logged_after(mark, logged, start, added))
+        and replayed([], logged_after(mark, logged, start, added)) == game
+    }
+  } by {
+    changes.join([], logged, draft.batch)
+  }
+
   var warnings = List<Warning>()
-  if mark.corrections_with(batch) > log.max_corrections {
+  if draft.corrected is some(game) and mark.corrections_with(draft.batch) > log.max_corrections {
     match log.obstacle_to_compaction(folder, mark) {
       some(name) => warnings.push(:not_compacted(name))
-      none => return (log.compact(folder, mark, now, like: head_name), [])
+      none => return (log.compact(folder, mark, game, like: head_name), [])
     }
   }
 
-  (log.append(folder, mark, batch, like: head_name), warnings)
+  (log.append(folder, mark, draft.batch, like: head_name), warnings)
 }
 
 // Commits what the head covers.
@@ -375,6 +257,124 @@ fn publish(folder: io.Folder, head: Head, take saved: Saved) -> Saved {
   }
 
   saved
+}
+
+// Makes all of the changes or none, and returns them once they're on the disk. Only the game that
+// they leave has to be legal, so a substitution can be corrected along with the plays that follow.
+pub fn commit(folder: io.Folder, requests: [Request]) -> Saved {
+  // The changes that it saves are the ones that were asked for.
+  claim changes.number.calls.size <= 1
+  claim before save_head(_, _) {
+    last changes.number(_, _) returned batch
+      and last draft_of returned draft
+      and draft.batch == batch
+  }
+
+  claim if succeeds { carries_out(result.batch, requests) }
+
+  // They're only refused if they name a missing event or leave an illegal game.
+  claim not (fails NoSuchPlayer(_) or fails Meeting(_))
+  claim if fails NoSuchEvent(_) or fails Illegal(_) {
+    last changes.number(_, _) returned batch
+      and carries_out(batch, requests)
+      and every past: [Change], logged: [Change] {
+        if was_found(folder, past, logged) {
+          not (can_replay([], past + batch) and is_legal(Court {}, replayed([], past + batch)))
+        }
+      }
+  }
+
+  // New events at the end of the game don't need the earlier ones.
+  claim if requests.all(request => request is :add(_)) { log.read never called }
+
+  save_change(folder, :requests(requests))
+}
+
+fn draft_requests(folder: io.Folder, edit head: Head, requests: [Request]) -> Draft {
+  batch = changes.number(requests, edit head.next_id)
+  proof changes.a_batch_carries_on(batch)
+  proof changes.numbering_carries_on(batch, old head.next_id, head.next_id)
+
+  if requests.all(request => request is :add(_)) {
+    head.box.record(changes.added_entries(batch))
+    return Draft { batch }
+  }
+
+  was = log.read(folder, head.mark)
+  var now = copy was
+  changes.apply_all(edit now, batch)
+  head.box.correct(was, now)
+  warnings = dropped_times(was, batch, now)
+  Draft { batch, corrected: now, warnings }
+}
+
+// Amends every event that names the player, as one commit.
+pub fn rename(folder: io.Folder, wanted: Rename) -> Saved {
+  // It saves the renamed game, as a correction, and spends no id.
+  claim BoxScore.record never called
+  claim before save_head(_, head) {
+    last read_head(_) returned was
+      and last draft_of returned draft
+      and head.next_id == was.next_id
+      and every past: [Change], logged: [Change] {
+        if was_found(folder, past, logged) {
+          wanted.turns(replayed([], past), replayed([], past + draft.batch))
+        }
+      }
+  }
+
+  // It counts the events that had the old name, and is refused if none did.
+  claim every past: [Change], logged: [Change] {
+    if was_found(folder, past, logged) {
+      count = replayed([], past).count(entry => wanted.touches(entry.event))
+      (if succeeds { result.batch.size == count and count > 0 })
+        and if fails NoSuchPlayer(_) { count == 0 }
+    }
+  }
+
+  // Otherwise it's only refused if the two names meet on the court, and then it quotes the first
+  // event where they do, as that stands in the game.
+  claim never fails NoSuchEvent(_)
+  claim every past: [Change], logged: [Change] {
+    if was_found(folder, past, logged) and (fails Meeting(_) or fails Illegal(_)) {
+      same_people.ever_meet(wanted, replayed([], past))
+        and fails Meeting(meeting)
+        and meeting.rename == wanted
+        and same_people.first_meet_at(wanted, replayed([], past), meeting.entry)
+    }
+  }
+
+  save_change(folder, :rename(wanted))
+}
+
+fn draft_rename(folder: io.Folder, edit head: Head, wanted: Rename) -> Draft {
+  was = log.read(folder, head.mark)
+  prove every past: [Change], logged: [Change] {
+    if head.matches(folder, past, logged) {
+      was == replayed([], past) and ids.has_distinct_ids(was)
+    }
+  } by {
+    ids.no_two_events_share_an_id(past, head.next_id)
+  }
+
+  now = wanted.applied_to(was)
+  prove if is_legal(Court {}, was) { is_legal(Court {}, now) } by {
+    same_people.only_a_meeting_is_refused(wanted, was, now)
+  }
+
+  batch = changes.amendments(was, now)
+  proof renames.only_the_named_events_change(wanted, was, now)
+  proof changes.a_batch_carries_on(batch)
+  proof changes.numbering_carries_on(batch, head.next_id, head.next_id)
+  if batch.is_empty() { fail NoSuchPlayer { rename: wanted } }
+
+  head.box.correct(was, now)
+  var warnings = List<Warning>()
+  if wanted.joins(was) {
+    warnings.push(:joined(wanted, batch.map(change => change.id())))
+  }
+
+  Draft { batch, corrected: now, warnings }
 }
 
 fn holds_game_files(folder: io.Folder) -> Bool {
