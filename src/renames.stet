@@ -97,47 +97,53 @@ pub fn Rename.applied_to(self, game: [Entry]) -> List<Entry> {
 
     proof box_score.join(Court {}, game[..at + 1], game[at + 1..])
     proof same_people.a_meeting_stands(self, game, at + 1)
-    event = @event(entry.event) else fail Meeting { rename: self, entry, kind: :in_lineup }
-    if @swaps(entry.event) { fail Meeting { rename: self, entry, kind: :swapped } }
     on = on.after(entry.event)
-    if on.has(@side, @from) and on.has(@side, @to) {
-      fail Meeting { rename: self, entry, kind: :on_court }
-    }
-
-    now.push(Entry { id: entry.id, event })
+    if @meeting_kind(entry.event, on) is some(kind) { fail Meeting { rename: self, entry, kind } }
+    now.push(Entry { id: entry.id, event: @rewrite_event(entry.event) })
   }
 
   now
 }
 
-fn Rename.swaps(self, event: Event) -> Bool {
-  :team(_, :substitution(side, entering, leaving)) = event else return false
-  side == @side and @name(entering) == @to and @name(leaving) == @to
+// How the two names meet at this event, if they do. `on` is the court just after it.
+fn Rename.meeting_kind(self, event: Event, on: Court) -> MeetingKind? {
+  if on.has(@side, @from) and on.has(@side, @to) {
+    return if event is :team(_, :lineup(_, _)) { :in_lineup } else { :on_court }
+  }
+
+  if @swaps(event) { :swapped } else { none }
 }
 
-// Returns none for a lineup that has both names.
-fn Rename.event(self, event: Event) -> Event? {
-  claim match result {
-    some(next) => @turns_event(event, next)
-    none => event is :team(_, :lineup(side, five)) and @has_both(side, five)
-  }
+// Whether one of the two comes on for the other. They're then never on the court together, but as
+// one player they would come on for themselves.
+fn Rename.swaps(self, event: Event) -> Bool {
+  :team(_, :substitution(side, entering, leaving)) = event else return false
+  side == @side
+    and ((entering == @from and leaving == @to) or (entering == @to and leaving == @from))
+}
+
+fn Rename.rewrite_event(self, event: Event) -> Event {
+  // A lineup with both names would be left with four players.
+  proved require not (event is :team(_, :lineup(side, five)) and @has_both(side, five))
+  claim @turns_event(event, result)
+  claim never panics
 
   match event {
     :team(time, :lineup(side, five)) if side == @side =>
-      :team(time, :lineup(side, try events.five_of(five.map(name => @name(name)))))
+      :team(time, :lineup(side, five.map(name => @rewrite_name(name)).sorted()))
     :team(time, :substitution(side, entering, leaving)) if side == @side =>
-      :team(time, :substitution(side, @name(entering), @name(leaving)))
+      :team(time, :substitution(side, @rewrite_name(entering), @rewrite_name(leaving)))
     :team(time, :play(side, player, action)) if side == @side =>
-      :team(time, :play(side, @name(player), @action(action)))
+      :team(time, :play(side, @rewrite_name(player), @rewrite_action(action)))
     else => event
   }
 }
 
-fn Rename.action(self, action: Action) -> Action {
-  if action is :made(shot, some(passer)) { :made(shot, @name(passer)) } else { action }
+fn Rename.rewrite_action(self, action: Action) -> Action {
+  if action is :made(shot, some(passer)) { :made(shot, @rewrite_name(passer)) } else { action }
 }
 
-fn Rename.name(self, name: Name) -> Name {
+fn Rename.rewrite_name(self, name: Name) -> Name {
   if name == @from { @to } else { name }
 }
 

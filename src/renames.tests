@@ -13,7 +13,7 @@ test "the name changes wherever an event of that side has it" {
     ("home missed a 1", "home missed q 1"),
     ("home foul a", "home foul q"),
   )
-  expect a_to_q.event(event(was)) == event(now)
+  expect a_to_q.rewrite_event(event(was)) == event(now)
 }
 
 test "other names, the other side and the clock's events are left alone" {
@@ -27,7 +27,7 @@ test "other names, the other side and the clock's events are left alone" {
     "period 10:00",
     "end",
   )
-  expect a_to_q.event(event(line)) == event(line)
+  expect a_to_q.rewrite_event(event(line)) == event(line)
 }
 
 test "a lineup that has both names is refused, unless an earlier event is at fault" {
