@@ -91,10 +91,10 @@ pub fn BoxScore.record(edit self, entries: [Entry]) {
       if succeeds { is_right(self, past + entries) } else { not is_legal(Court {}, past + entries) }
     }
   } by {
-    join(Court {}, past, entries)
+    a_game_can_be_cut(Court {}, past, entries)
   }
 
-  end = check(@court, entries)
+  end = advance_if_legal(@court, entries)
   post_all(edit @views, @court, entries, :count)
   @court = end
 }
@@ -112,10 +112,10 @@ pub fn BoxScore.correct(edit self, was: [Entry], now: [Entry]) {
   on = advance(Court {}, was[..start])
 
   // What comes before the stretch and after it adds the same to both versions.
-  proof join_three(was, start, was.size - kept)
-  proof join_three(now, start, now.size - kept)
+  proof a_game_can_be_cut_twice(was, start, was.size - kept)
+  proof a_game_can_be_cut_twice(now, start, now.size - kept)
 
-  end = check(on, added)
+  end = advance_if_legal(on, added)
   post_all(edit @views, on, removed, :take_back)
   post_all(edit @views, on, added, :count)
   if kept == 0 { @court = end }
@@ -166,7 +166,7 @@ fn advance(start: Court, entries: [Entry]) -> Court {
 }
 
 // Returns the court after the entries, or fails at the first that isn't allowed.
-fn check(start: Court, entries: [Entry]) -> Court {
+fn advance_if_legal(start: Court, entries: [Entry]) -> Court {
   claim succeeds == is_legal(start, entries)
   claim if succeeds { result == court_after(start, entries) }
 
@@ -198,7 +198,7 @@ fn post_all(edit totals: Views, start: Court, entries: [Entry], direction: Direc
 }
 
 // A game can be cut anywhere: all that its second part needs from the first is the court.
-pub proof fn join(start: Court, first: [Entry], second: [Entry]) {
+pub proof fn a_game_can_be_cut(start: Court, first: [Entry], second: [Entry]) {
   claim court_after(start, first + second) == court_after(court_after(start, first), second)
   claim is_legal(start, first + second)
     == (is_legal(start, first) and is_legal(court_after(start, first), second))
@@ -208,11 +208,11 @@ pub proof fn join(start: Court, first: [Entry], second: [Entry]) {
         + recount(court_after(start, first), second, subject, stat)
   }
 
-  if second.size > 0 { join(start, first, second[..second.size - 1]) }
+  if second.size > 0 { a_game_can_be_cut(start, first, second[..second.size - 1]) }
 }
 
 // The same for a game that's cut twice, before `from` and before `to`.
-proof fn join_three(game: [Entry], from: Int, to: Int) {
+proof fn a_game_can_be_cut_twice(game: [Entry], from: Int, to: Int) {
   require 0 <= from <= to <= game.size
 
   spec first = court_after(Court {}, game[..from])
@@ -230,6 +230,6 @@ proof fn join_three(game: [Entry], from: Int, to: Int) {
         + recount(second, game[to..], subject, stat)
   }
 
-  join(Court {}, game[..from], game[from..to])  // The first cut.
-  join(Court {}, game[..to], game[to..])        // The second.
+  a_game_can_be_cut(Court {}, game[..from], game[from..to])  // The first cut.
+  a_game_can_be_cut(Court {}, game[..to], game[to..])        // The second.
 }

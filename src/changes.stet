@@ -212,7 +212,7 @@ pub proof fn a_batch_carries_on(batch: [Change]) {
       and can_replay([], past + batch)
         == (can_replay([], past) and can_replay(replayed([], past), batch))
   } by {
-    join([], past, batch)
+    a_history_can_be_cut([], past, batch)
   }
 }
 
@@ -222,26 +222,28 @@ pub proof fn numbering_carries_on(batch: [Change], from: Int, to: Int) {
   claim every past: [Change] {
     if gives_ids(past, 1, from) { gives_ids(past + batch, 1, to) }
   } by {
-    join_ids(past, batch, 1, from, to)
+    ids_carry_on_at_a_cut(past, batch, 1, from, to)
   }
 }
 
-// Numbering carries on from one batch to the next.
-proof fn join_ids(first: [Change], second: [Change], from: Int, middle: Int, to: Int) {
+// A history's second part gives out ids from where its first stopped.
+proof fn ids_carry_on_at_a_cut(first: [Change], second: [Change], from: Int, middle: Int, to: Int) {
   require gives_ids(first, from, middle), gives_ids(second, middle, to)
   claim gives_ids(first + second, from, to)
 
   if second.last() is some(last) {
     earlier_to = if given_id(last) is none { to } else { to - 1 }
-    join_ids(first, second[..second.size - 1], from, middle, earlier_to)
+    ids_carry_on_at_a_cut(first, second[..second.size - 1], from, middle, earlier_to)
   }
 }
 
 // A history can be cut anywhere: all that its second part needs from the first is the game.
-pub proof fn join(start: [Entry], first: [Change], second: [Change]) {
+pub proof fn a_history_can_be_cut(start: [Entry], first: [Change], second: [Change]) {
   claim replayed(start, first + second) == replayed(replayed(start, first), second)
   claim can_replay(start, first + second)
     == (can_replay(start, first) and can_replay(replayed(start, first), second))
 
-  if second.size > 0 { join(start, first, second[..second.size - 1]) }
+  if second.size > 0 {
+    a_history_can_be_cut(start, first, second[..second.size - 1])
+  }
 }

@@ -167,11 +167,11 @@ fn write(file: io.File, mark: Mark, added: [Change]) -> Mark {
       result.covers(history + added)
     }
   } by {
-    records_join(history, added)
-    changes.join([], history, added)
+    records_carry_on_at_a_cut(history, added)
+    changes.a_history_can_be_cut([], history, added)
 
     // The checksum carries on from the mark's, so the earlier records needn't be read.
-    checksums_join(records_of(history), records_of(added))
+    checksums_carry_on_at_a_cut(records_of(history), records_of(added))
   }
 
   records = encode(added)
@@ -286,10 +286,10 @@ fn replay(records: [u8]) -> List<Entry>? {
   rebuild.into_game()
 }
 
-proof fn records_join(first: [Change], second: [Change]) {
+proof fn records_carry_on_at_a_cut(first: [Change], second: [Change]) {
   claim records_of(first + second) == records_of(first) + records_of(second)
 
-  if second.size > 0 { records_join(first, second[..second.size - 1]) }
+  if second.size > 0 { records_carry_on_at_a_cut(first, second[..second.size - 1]) }
 }
 
 // So no two generations share a file, and removing the others' leaves the committed one.
@@ -309,7 +309,7 @@ proof fn record_at(history: [Change], at: Int) {
   claim changes.can_apply(replayed([], history[..at]), history[at])
 }
 
-proof fn checksums_join(first: [u8], second: [u8]) {
+proof fn checksums_carry_on_at_a_cut(first: [u8], second: [u8]) {
   claim crc.crc32c_of(crc.crc32c_of(0, first), second) == crc.crc32c_of(0, first + second)
 
   both = first + second

@@ -37,7 +37,7 @@ pub proof fn nobody_plays_from_the_bench(
   claim recount(Court {}, game[..at + 1], :player(side, name), stat)
     == recount(Court {}, game[..at], :player(side, name), stat)
 
-  box_score.join(Court {}, game[..at + 1], game[at + 1..])
+  box_score.a_game_can_be_cut(Court {}, game[..at + 1], game[at + 1..])
   the_court_follows_the_events(game[..at], side, name)
 }
 

@@ -95,7 +95,7 @@ pub fn Rename.applied_to(self, game: [Entry]) -> List<Entry> {
     invariant not (on.has(@side, @from) and on.has(@side, @to))
     invariant if is_legal(Court {}, game) { not ever_meet(self, game[..at]) }
 
-    proof box_score.join(Court {}, game[..at + 1], game[at + 1..])
+    proof box_score.a_game_can_be_cut(Court {}, game[..at + 1], game[at + 1..])
     proof same_people.a_meeting_stands(self, game, at + 1)
     on = on.after(entry.event)
     if @meeting_kind(entry.event, on) is some(kind) { fail Meeting { rename: self, entry, kind } }

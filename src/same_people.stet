@@ -137,8 +137,8 @@ pub proof fn nobody_comes_to_assist_themselves(
     0 <= at < was.size
   claim if assists_self(now[at].event) { assists_self(was[at].event) }
 
-  box_score.join(Court {}, was[..at + 1], was[at + 1..])
-  box_score.join(Court {}, now[..at], now[at..])
+  box_score.a_game_can_be_cut(Court {}, was[..at + 1], was[at + 1..])
+  box_score.a_game_can_be_cut(Court {}, now[..at], now[at..])
   only_a_meeting_is_refused(rename, was[..at], now[..at])
 }
 

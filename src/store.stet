@@ -227,7 +227,7 @@ fn write_log(folder: io.Folder, mark: log.Mark, draft: Draft) -> (log.Mark, List
         and replayed([], logged_after(mark, logged, start, added)) == game
     }
   } by {
-    changes.join([], logged, draft.batch)
+    changes.a_history_can_be_cut([], logged, draft.batch)
   }
 
   var warnings = List<Warning>()

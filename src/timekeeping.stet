@@ -49,7 +49,7 @@ pub proof fn time_only_passes(game: [Entry], at: Int) {
   claim time_run(game[..at + 1]) - time_run(game[..at])
     == seconds_run(court_after(Court {}, game[..at]), game[at].event)
 
-  box_score.join(Court {}, game[..at + 1], game[at + 1..])
+  box_score.a_game_can_be_cut(Court {}, game[..at + 1], game[at + 1..])
   the_clock_follows_the_events(game[..at])
 }
 
@@ -103,7 +103,7 @@ pub proof fn a_basket_counts_in_its_period(game: [Entry], at: Int, side: Side, p
     == recount(Court {}, game[..at], :period(side, period), :points)
       + if period == periods_in(game[..at]) { points_for(side, game[at]) } else { 0 }
 
-  box_score.join(Court {}, game[..at + 1], game[at + 1..])
+  box_score.a_game_can_be_cut(Court {}, game[..at + 1], game[at + 1..])
   the_clock_follows_the_events(game[..at])
 }
 
