@@ -1,7 +1,7 @@
 // The ways to change a game's sequence of events.
 import bytes { Bytes }
 import ./events { Entry, Event, Id }
-import ./ids { has_distinct_ids }
+import ./id_proofs { has_distinct_ids }
 
 // What a scorekeeper asks for.
 pub type Request =

@@ -2,7 +2,7 @@
 import ./box_score { court_after, is_legal }
 import ./court { Court }
 import ./events { Action, Entry, Event, Five, Name, Side, TeamEvent }
-import ./same_people { ever_meet, first_meet_at }
+import ./rename_proofs { ever_meet, first_meet_at }
 
 pub data Rename { side: Side, from: Name, to: Name } where from != to
 
@@ -96,7 +96,7 @@ pub fn Rename.applied_to(self, game: [Entry]) -> List<Entry> {
     invariant if is_legal(Court {}, game) { not ever_meet(self, game[..at]) }
 
     proof box_score.a_game_can_be_cut(Court {}, game[..at + 1], game[at + 1..])
-    proof same_people.a_meeting_stands(self, game, at + 1)
+    proof rename_proofs.a_meeting_stands(self, game, at + 1)
     on = on.after(entry.event)
     if @meeting_kind(entry.event, on) is some(kind) { fail Meeting { rename: self, entry, kind } }
     now.push(Entry { id: entry.id, event: @rewrite_event(entry.event) })

@@ -13,10 +13,10 @@ import ./box_score { BoxScore, Illegal, is_legal, is_right }
 import ./changes { Change, NoSuchEvent, Request, can_replay, carries_out, gives_ids, replayed }
 import ./court { Court }
 import ./events { Entry, Id }
-import ./ids
+import ./id_proofs
 import ./log { Damaged }
+import ./rename_proofs
 import ./renames { Meeting, Rename }
-import ./same_people
 import ./warnings { Warning, dropped_times }
 
 pub const head_name = "head"
@@ -337,10 +337,10 @@ pub fn rename(folder: io.Folder, wanted: Rename) -> Saved {
   claim never fails NoSuchEvent(_)
   claim every past: [Change], logged: [Change] {
     if was_found(folder, past, logged) and (fails Meeting(_) or fails Illegal(_)) {
-      same_people.ever_meet(wanted, replayed([], past))
+      rename_proofs.ever_meet(wanted, replayed([], past))
         and fails Meeting(meeting)
         and meeting.rename == wanted
-        and same_people.first_meet_at(wanted, replayed([], past), meeting.entry)
+        and rename_proofs.first_meet_at(wanted, replayed([], past), meeting.entry)
     }
   }
 
@@ -351,15 +351,15 @@ fn draft_rename(folder: io.Folder, edit head: Head, wanted: Rename) -> Draft {
   was = log.read(folder, head.mark)
   prove every past: [Change], logged: [Change] {
     if head.matches(folder, past, logged) {
-      was == replayed([], past) and ids.has_distinct_ids(was)
+      was == replayed([], past) and id_proofs.has_distinct_ids(was)
     }
   } by {
-    ids.no_two_events_share_an_id(past, head.next_id)
+    id_proofs.no_two_events_share_an_id(past, head.next_id)
   }
 
   now = wanted.applied_to(was)
   prove if is_legal(Court {}, was) { is_legal(Court {}, now) } by {
-    same_people.only_a_meeting_is_refused(wanted, was, now)
+    rename_proofs.only_a_meeting_is_refused(wanted, was, now)
   }
 
   batch = changes.amendments(was, now)

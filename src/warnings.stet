@@ -2,7 +2,7 @@
 import io
 import ./changes { Change, replayed }
 import ./events { Entry, Id, Time }
-import ./ids { has_distinct_ids }
+import ./id_proofs { has_distinct_ids }
 import ./renames { Rename }
 
 pub type Warning =
@@ -30,7 +30,7 @@ pub fn dropped_times(was: [Entry], batch: [Change], now: [Entry]) -> List<Warnin
     }
   }
 
-  proof ids.only_named_events_are_new(was, batch)
+  proof id_proofs.only_named_events_are_new(was, batch)
   changed = Set.of(batch.map(change => change.id()))
   var times = Map<Id, Time>()
   for at, entry in was {

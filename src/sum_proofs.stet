@@ -1,10 +1,10 @@
 // The columns of a right box score add up.
 import ./box_score { BoxScore, court_after, is_legal, is_right, recount }
+import ./clock_proofs { periods_in, points_for, time_run }
 import ./court { Court, allows }
 import ./events { Entry, Side }
 import ./game_clock { Period }
 import ./stats { Stat, Subject, credit, seconds_run }
-import ./timekeeping { periods_in, points_for, time_run }
 
 pub proof fn the_minutes_add_up(box: BoxScore, game: [Entry], side: Side) {
   require is_right(box, game)
@@ -52,7 +52,7 @@ pub proof fn the_scores_add_up(box: BoxScore, game: [Entry], side: Side) {
     side,
     box.views.rows.keys().filter(row => row is :player(team, _) and team == side),
   )
-  timekeeping.the_clock_follows_the_events(game)
+  clock_proofs.the_clock_follows_the_events(game)
   prove every period: Period {
     period <= periods_in(game) or recount(Court {}, game, :period(side, period), :points) == 0
   } by {
@@ -79,7 +79,7 @@ proof fn later_periods_are_empty(game: [Entry], side: Side, period: Period) {
 
   if game.size > 0 {
     later_periods_are_empty(game[..game.size - 1], side, period)
-    timekeeping.a_basket_counts_in_its_period(game, game.size - 1, side, period)
+    clock_proofs.a_basket_counts_in_its_period(game, game.size - 1, side, period)
   }
 }
 
@@ -191,7 +191,7 @@ proof fn the_rows_in_play_add_up(game: [Entry], column: Column, side: Side) {
       .sum(row => credit(on, game[game.size - 1].event, row, column.stat))
     == expected(column, side, game) - expected(column, side, earlier)
 
-  timekeeping.the_clock_follows_the_events(earlier)
+  clock_proofs.the_clock_follows_the_events(earlier)
   one_event_adds_up(on, game[game.size - 1], column, side)
 }
 

@@ -1,13 +1,13 @@
 // What a rename means to the people in the game. It's worded from the court and the totals, as a
 // check on the definitions in renames.stet.
 import ./box_score { BoxScore, court_after, is_legal, is_right, recount }
+import ./clock_proofs { points_for }
 import ./court { Court, allows }
+import ./court_proofs
 import ./events { Entry, Event, Five, Name, Side }
-import ./promises
 import ./renames { Rename }
 import ./stats { Stat, Subject, credit }
-import ./sums
-import ./timekeeping { points_for }
+import ./sum_proofs
 
 // Whether the event puts both names on the court, or brings on one for the other.
 spec fn meet_at(rename: Rename, on: Court, event: Event) -> Bool {
@@ -107,7 +107,7 @@ proof fn one_event_keeps_the_match(
         }
 
         if side != rename.side or not five.has(rename.from) {
-          promises.a_lineup_has_one_spelling(five, next)
+          court_proofs.a_lineup_has_one_spelling(five, next)
         }
 
         prove rename.turns_five(side, five, next)
@@ -184,8 +184,8 @@ pub proof fn only_names_change(
       score == old_score
     }
   } by {
-    sums.the_scores_add_up(old_box, was, side)
-    sums.the_scores_add_up(box, now, side)
+    sum_proofs.the_scores_add_up(old_box, was, side)
+    sum_proofs.the_scores_add_up(box, now, side)
     baskets_are_kept(rename, was, now, side)
   }
 
@@ -279,9 +279,9 @@ proof fn credits_follow(
       and target is :lineup(_, next)
       and on.five(side) is some(playing)
       and now_on.five(side) is some(now_playing) {
-    if playing == five { promises.a_lineup_has_one_spelling(next, now_playing) }
+    if playing == five { court_proofs.a_lineup_has_one_spelling(next, now_playing) }
     if now_playing == next and playing.has(rename.from) {
-      promises.a_lineup_has_one_spelling(five, playing)
+      court_proofs.a_lineup_has_one_spelling(five, playing)
     }
 
     prove Int(now_playing == next) == Int(playing == five) + Int(playing == next)

@@ -1,10 +1,10 @@
-// What a right box score means to whoever keeps the clock. Like promises.stet, this is worded from
-// the play-by-play, as a check on the definitions that the code is proved against.
+// What a right box score means to whoever keeps the clock. Like court_proofs.stet, this is worded
+// from the play-by-play, as a check on the definitions that the code is proved against.
 import ./box_score { BoxScore, court_after, is_legal, is_right, recount }
 import ./court { Court }
+import ./court_proofs { is_on_court }
 import ./events { Entry, Five, Name, Side }
 import ./game_clock { Period }
-import ./promises { is_on_court }
 import ./stats { Stat, Subject, seconds_run }
 
 pub spec fn periods_in(game: [Entry]) -> Int { game.count(entry => entry.event is :period(_)) }
@@ -64,7 +64,7 @@ pub proof fn time_counts_for_the_players_on_court(game: [Entry], at: Int, side: 
         0
       }
 
-  promises.the_court_follows_the_events(game[..at], side, name)
+  court_proofs.the_court_follows_the_events(game[..at], side, name)
   time_only_passes(game, at)
 }
 
@@ -79,10 +79,10 @@ pub proof fn time_counts_for_the_five_on_court(game: [Entry], at: Int, side: Sid
 
   on = court_after(Court {}, game[..at])
   prove every name in five { on.has(side, name) } by {
-    promises.the_court_follows_the_events(game[..at], side, name)
+    court_proofs.the_court_follows_the_events(game[..at], side, name)
   }
 
-  if on.five(side) is some(playing) { promises.a_lineup_has_one_spelling(five, playing) }
+  if on.five(side) is some(playing) { court_proofs.a_lineup_has_one_spelling(five, playing) }
   time_only_passes(game, at)
 }
 
