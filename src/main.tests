@@ -11,7 +11,7 @@ import server/scenarios {
   remove_file, run_command, start_command, write_file,
 }
 import ./box_score { BoxScore }
-import ./model { Model }
+import ./model { Answer, Model, Refusal }
 import ./samples { game_of, starters }
 
 // Runs a command on the game, and returns what it printed. It has to succeed.
@@ -539,11 +539,14 @@ fn expect_same_as(expected: Model) {
   expect ok("check") == "ok: the views equal a recomputation from {count}\n"
 }
 
-// Makes a batch of changes in the model, and returns how the program has to answer it.
+// Makes a change in the model, and returns how the program has to answer it.
+fn outcome_of(change: fn() -> Answer fails Refusal) -> CommandResult {
+  answer = change() catch refusal { return failure(1, "refused: {refusal.reason}") }
+  CommandResult { stdout: answer.acknowledgments, stderr: answer.warnings }
+}
+
 fn answer_of(edit expected: Model, batch: [Text]) -> CommandResult {
-  before = copy expected
-  stdout = expected.apply(batch) catch refusal { return failure(1, "refused: {refusal.reason}") }
-  CommandResult { stdout, stderr: expected.warnings_since(before) }
+  outcome_of(() => expected.apply(batch))
 }
 
 fn compare_with_model(seed: u32, with_clock: Bool) {
@@ -584,13 +587,7 @@ test "so does every answer in a game with a clock" (seed: u32) with scenarios {
 }
 
 fn expect_same_rename(edit expected: Model, side: Str, from: Str, to: Str) {
-  answer = {
-    (stdout, stderr) = expected.rename(side, from, to)
-    CommandResult { stdout, stderr }
-  } catch refusal {
-    failure(1, "refused: {refusal.reason}")
-  }
-
+  answer = outcome_of(() => expected.rename(side, from, to))
   outcome = run_command("game rename {side} {from} {to}")
 
   // Whatever the model says, an event that's quoted has to be one that `events` lists.
@@ -677,7 +674,7 @@ test "an old game's log can be compacted" with scenarios {
   scenarios.run(main, autostart: false, () => {
     var expected = restore_old_game(has_plays: true)
     batch: List<Text> = List.filled(log.max_corrections, "amend 5 away made v 3")
-    expect ok("apply", batch.join("\n") + "\n") == expected.apply(batch)
+    expect ok("apply", batch.join("\n") + "\n") == expected.apply(batch).acknowledgments
     expect read_file_bytes("game/events.0") is none
     expect_same_as(expected)
   })
@@ -706,7 +703,7 @@ test "an old game can be given a period, but only before its first play" with sc
       if has_plays { "insert 3 period 10:00" } else { "add period 10:00" },
       "add end",
     ] {
-      expect ok(request) == expected.apply([request])
+      expect ok(request) == expected.apply([request]).acknowledgments
       expect_same_as(expected)
     }
   })

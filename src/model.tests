@@ -18,8 +18,11 @@ pub data Replay {
 
 pub data Refusal { reason: Text }
 
-// Makes a batch of changes, and returns their acknowledgments. One that's refused changes nothing.
-pub fn Model.apply(edit self, batch: [Text]) -> Text {
+// What's printed for a change that isn't refused.
+pub data Answer { acknowledgments: Text, warnings: Text }
+
+// Makes a batch of changes. One that's refused changes nothing.
+pub fn Model.apply(edit self, batch: [Text]) -> Answer {
   var lines = copy @lines, next_id = @next_id, printed = ""
   for request in batch {
     words = request.words().list()
@@ -49,15 +52,16 @@ pub fn Model.apply(edit self, batch: [Text]) -> Text {
   }
 
   _ = replay(lines)
+  warnings = dropped_times(@lines, lines)
   self = Model { lines, next_id }
-  printed
+  Answer { acknowledgments: printed, warnings }
 }
 
-// The warnings for a batch that turned the game `before` into this one.
-pub fn Model.warnings_since(self, before: Model) -> Text {
+// The warnings for a batch that turned the game `before` into `after`.
+fn dropped_times(before: [Line], after: [Line]) -> Text {
   var printed = ""
-  for line in @lines {
-    earlier = before.lines.first_where(other => other.id == line.id) else continue
+  for line in after {
+    earlier = before.first_where(other => other.id == line.id) else continue
     (began, begins) = (earlier.text.cut(' ').0, line.text.cut(' ').0)
     if began.has(':') and begins is "home" | "away" {
       printed.add("boxscore: event {line.id} had the time {began}, and now has none\n")
@@ -67,8 +71,8 @@ pub fn Model.warnings_since(self, before: Model) -> Text {
   printed
 }
 
-// Renames a player, and returns the acknowledgment and any warning. A refusal changes nothing.
-pub fn Model.rename(edit self, side: Str, from: Str, to: Str) -> (Text, Text) {
+// Renames a player. A refusal changes nothing.
+pub fn Model.rename(edit self, side: Str, from: Str, to: Str) -> Answer {
   var lines = List<Line>(), ids = List<Text>(), joins = false
   for line in @lines {
     var words = line.text.words().map(word => "{word}")
@@ -104,10 +108,10 @@ pub fn Model.rename(edit self, side: Str, from: Str, to: Str) -> (Text, Text) {
   _ = replay(lines)
   @lines = lines
   warning = "boxscore: {to} was already a player; events that named {from}: {ids.join(" ")}\n"
-  (
-    "renamed {from} to {to} in {count} event{if count > 1 { "s" } else { "" }}\n",
-    if joins { warning } else { "" },
-  )
+  Answer {
+    acknowledgments: "renamed {from} to {to} in {count} event{if count > 1 { "s" } else { "" }}\n",
+    warnings: if joins { warning } else { "" },
+  }
 }
 
 // What `events` prints.
