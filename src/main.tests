@@ -14,12 +14,23 @@ import ./box_score { BoxScore }
 import ./model { Answer, Model, Refusal }
 import ./samples { game_of, starters }
 
-// Runs a command on the game, and returns what it printed. It has to succeed.
-fn ok(command: Str, input: Str = "") -> Text {
-  outcome = run_command("game {command}", input: input)
+// What a command printed. It has to have succeeded, with no warning.
+fn output_of(outcome: CommandResult) -> Text {
   expect outcome.stderr == "" and outcome.exit_code == 0
   outcome.stdout
 }
+
+// Runs a command on the game, and returns what it printed.
+fn ok(command: Str, input: Str = "") -> Text {
+  output_of(run_command("game {command}", input: input))
+}
+
+fn run_batch(batch: [Text]) -> CommandResult {
+  run_command("game apply", input: batch.map(request => "{request}\n").join(""))
+}
+
+// What a game's first additions print.
+fn added(count: Size) -> Text { List.filled_by(count, at => "added {at + 1}\n").join("") }
 
 fn failure(exit_code: Int, message: Str) -> CommandResult {
   CommandResult { exit_code, stderr: "boxscore: {message}\n" }
@@ -75,7 +86,7 @@ test "an event is one argument, or has one argument for each of its words" {
   expect event_of(words[..at - 1] + muddled + words[at + 1..]) fails Mistake
 }
 
-test "the players' and the lineups' totals" with scenarios {
+test "the players' and the lineups' totals are printed without reading the log" with scenarios {
   lines: List<Text> = [
     "home made a 3 assist b",
     "away missed v 2",
@@ -205,7 +216,7 @@ test "a game with a clock is recorded, corrected and read" with scenarios {
     """
   scenarios.run(main, autostart: false, () => {
     expect ok("new") == ""
-    expect ok("apply", batch) == List.filled_by(13, at => "added {at + 1}\n").join("")
+    expect ok("apply", batch) == added(13)
     expect ok("players") == """
       SIDE  PLAYER    MIN  PTS   FG   3P   FT  REB  AST  STL  BLK  TO  PF  FOR  AGAINST  +/-
       home  Ann      3:30    0  0-0  0-0  0-0    0    1    0    0   0   0    3        0   +3
@@ -326,7 +337,7 @@ test "a rename joins a misspelled stint to the right one, or changes a number" w
     """
   scenarios.run(main, autostart: false, () => {
     expect ok("new") == ""
-    expect ok("apply", batch) == List.filled_by(14, at => "added {at + 1}\n").join("")
+    expect ok("apply", batch) == added(14)
     score = ok("score")
     expect run_command("game rename home Fya Fay") == warned(
       "renamed Fya to Fay in 3 events\n",
@@ -560,14 +571,14 @@ fn compare_with_model(seed: u32, with_clock: Bool) {
       // Now and then, amend an event to itself often enough to fill the log. It's compacted by this
       // batch or by the next correction.
       if rng.below(16) == 0 and expected.lines.last() is some(line) {
-        batch = List.filled(log.max_corrections, "amend {line.id} {line.text}") + batch
+        batch = filler(line.id, line.text) + batch
       }
 
       // A request that's alone usually goes through its own command.
       outcome = if batch is [request] and rng.below(4) > 0 {
         run_command("game {request}")
       } else {
-        run_command("game apply", input: batch.join("\n") + "\n")
+        run_batch(batch)
       }
 
       expect outcome == answer_of(edit expected, batch)
@@ -576,12 +587,12 @@ fn compare_with_model(seed: u32, with_clock: Bool) {
   })
 }
 
-test "every answer matches a plain model, after every change" (seed: u32) with scenarios {
+test "every answer in a game with no clock matches a plain model" (seed: u32) with scenarios {
   set_time_limit(120s)
   compare_with_model(seed, with_clock: false)
 }
 
-test "so does every answer in a game with a clock" (seed: u32) with scenarios {
+test "every answer in a game with a clock matches a plain model" (seed: u32) with scenarios {
   set_time_limit(120s)
   compare_with_model(seed, with_clock: true)
 }
@@ -599,7 +610,8 @@ fn expect_same_rename(edit expected: Model, side: Str, from: Str, to: Str) {
   expect_same_as(expected)
 }
 
-test "so does every rename, among the other changes" (seed: u32, with_clock: Bool) with scenarios {
+test "every rename matches a plain model, among other changes" (seed: u32, with_clock: Bool)
+    with scenarios {
   set_time_limit(120s)
   scenarios.run(main, autostart: false, () => {
     _ = ok("new")
@@ -625,8 +637,7 @@ test "so does every rename, among the other changes" (seed: u32, with_clock: Boo
           "add {side} made {name} {1 + rng.below(3)}",
           "add {side} sub {resting} for {name}",
         ])
-        expect run_command("game apply", input: batch.join("\n") + "\n")
-          == answer_of(edit expected, batch)
+        expect run_batch(batch) == answer_of(edit expected, batch)
         expect_same_rename(edit expected, side, names[2], names[3])
       }
     }
@@ -673,8 +684,8 @@ test "a game that was saved before there was a clock opens, and can be changed" 
 test "an old game's log can be compacted" with scenarios {
   scenarios.run(main, autostart: false, () => {
     var expected = restore_old_game(has_plays: true)
-    batch: List<Text> = List.filled(log.max_corrections, "amend 5 away made v 3")
-    expect ok("apply", batch.join("\n") + "\n") == expected.apply(batch).acknowledgments
+    batch = filler() + ["amend 5 away made v 3"]
+    expect output_of(run_batch(batch)) == expected.apply(batch).acknowledgments
     expect read_file_bytes("game/events.0") is none
     expect_same_as(expected)
   })
@@ -715,9 +726,16 @@ const reads: List<Text> = [
 
 const first_plays: List<Text> = ["home sub f for a", "home made b 2", "away made v 3"]
 
-// Leaves the log as full as it can be, so that the next correction compacts it.
+// As many corrections as a log can hold, so that one more compacts it. Each amends an event to what
+// it already says.
+fn filler(id: Int = 2, event: Str = starters[1]) -> List<Text> {
+  List.filled(log.max_corrections, "amend {id} {event}")
+}
+
+// Tops the log up with filler, so that the next correction or rename compacts it.
 fn fill_log() {
-  _ = ok("apply", "amend 4 home made b 2\n".repeat(log.max_corrections))
+  room = max(log.max_corrections - saved_head().mark.corrections, 0)
+  _ = output_of(run_batch(filler().first_items(room)))
 }
 
 // Leaves what killed commands would: a torn end on the log, and part of the next generation.
@@ -837,9 +855,7 @@ test "whatever fails, the changes that follow build on all of a change or none" 
       ["add home foul b"],
       ["amend 6 home block c"],
     ]
-    outcomes = simulate(
-      () => batches.map(batch => run_command("game apply", input: batch.join("\n") + "\n"))
-    )
+    outcomes = simulate(() => batches.map(batch => run_batch(batch)))
     power_loss()
 
     var possible: List<Model> = [start]
@@ -875,7 +891,7 @@ test "two commands at once act as if one ran after the other" (
   })
 }
 
-test "two commands at once on a running clock do too" with scenarios {
+test "two commands at once on a running clock act as if one ran after the other" with scenarios {
   other = each("add end", "add 1:00 home made f 2", "amend 5 7:00 home sub f for a", "score")
   with_game(timed_plays, () => check_concurrent("game add end", "game {other}", reads: reads))
 }
@@ -977,25 +993,27 @@ fn warned(stdout: Str, warning: Str) -> CommandResult {
 
 fn in_the_way(name: Str) -> Text { "the log wasn't compacted, because {name} is in the way" }
 
-// With these, each rename of a compacts the log.
-const many_rebounds: List<Text> = List.filled(log.max_corrections, "home rebound a")
-
 test "a backup that's in the way of a compaction is kept, and named until it's moved"
     with scenarios {
-  with_game(many_rebounds, () => {
+  with_game(["home rebound a", "home rebound a"], () => {
     (name, inside) = each(("events.2", ""), ("events.3", ""), ("events.2", "/backup.txt"))
     write_file("game/{name}{inside}", "mine")
-    if name == "events.3" { _ = ok("apply", "amend 3 home rebound a\n".repeat(65)) }
+    if name == "events.3" {
+      fill_log()
+      _ = ok("amend 3 home rebound a")
+    }
+
+    fill_log()
     expect run_command("game rename home a q")
-      == warned("renamed a to q in 65 events\n", in_the_way(name))
-    expect ok("add home foul q") == "added 67\n"
+      == warned("renamed a to q in 3 events\n", in_the_way(name))
+    expect ok("add home foul q") == "added 5\n"
     expect run_command("game delete 3") == warned("deleted 3\n", in_the_way(name))
     expect read_file_bytes("game/{name}{inside}") == "mine".bytes
 
     meanwhile(() => io.rename("game/{name}", "backup"))
     expect ok("delete 4") == "deleted 4\n"
     expect read_file_bytes("game/events.{if name == "events.3" { 2 } else { 1 }}") is not none
-    expect ok("check") == "ok: the views equal a recomputation from 65 events\n"
+    expect ok("check") == "ok: the views equal a recomputation from 3 events\n"
   })
 }
 
@@ -1015,23 +1033,23 @@ fn Backup.make(self) -> Text {
 
 type Chore = back_up(Backup) | discard_backups | change(Work)
 
-table Work    | arguments: Str        | times: Size {
-  add         | "add home foul b"     | 0
-  correct     | "amend 3 home foul b" | 0
-  compact     | "apply"               | 65
-  rename      | "rename home a q"     | 0
-  rename_back | "rename home q a"     | 0
+table Work    | arguments: Str        | compacts: Bool {
+  add         | "add home foul b"     | false
+  correct     | "amend 3 home foul b" | false
+  compact     | "amend 3 home foul b" | true
+  rename      | "rename home a q"     | true
+  rename_back | "rename home q a"     | true
 }
 
 fn Work.run(self) -> CommandResult {
-  run_command("game {@arguments}", input: "amend 3 home foul b\n".repeat(@times))
+  if @compacts { fill_log() }
+  run_command("game {@arguments}")
 }
 
 test "no run of changes touches a file whose name was free when it was made" (chores: [Chore])
     with scenarios {
   set_time_limit(120s)
-  with_game([], () => {
-    _ = ok("apply", many_rebounds.map(line => "add {line}\n").join(""))
+  with_game(["home rebound a", "home rebound a"], () => {
     var mine = List<Text>()
     for chore in chores {
       match chore {
@@ -1053,12 +1071,14 @@ test "no run of changes touches a file whose name was free when it was made" (ch
   })
 }
 
-test "whatever fails, such a file outlasts the compactions that reach it" with scenarios {
+test "whatever fails, a backup outlasts the compactions that reach its name" with scenarios {
   set_time_limit(120s)
   with_game(first_plays, () => {
     path = Backup { distance: each(1, 2), is_folder: false }.make()
-    _ = simulate(() => [Work.compact.run(), Work.compact.run()])
-    expect Work.add.run().exit_code == 0 and Work.compact.run().exit_code == 0
+    compacting = filler() + ["amend 3 home foul b"]
+    _ = simulate(() => [run_batch(compacting), run_batch(compacting)])
+    expect run_command("game add home foul b").exit_code == 0
+    expect run_batch(compacting).exit_code == 0
     expect read_file_bytes(path) == path.bytes
     expect ok("check") == "ok: the views equal a recomputation from 6 events\n"
   })
@@ -1105,8 +1125,7 @@ test "a batch warns of just the times that are gone at its end, in game order" (
 
     _ = ok("new")
     for requests in [start, batch] {
-      expect run_command("game apply", input: requests.join("\n") + "\n")
-        == answer_of(edit expected, requests)
+      expect run_batch(requests) == answer_of(edit expected, requests)
     }
   })
 }
@@ -1164,7 +1183,7 @@ test "a refused rename quotes the substitution as it was entered" with scenarios
   })
 }
 
-test "one game meets a hidden change, each warning and a refused rename" with scenarios {
+test "a game keeps the right totals through refusals and warnings of several kinds" with scenarios {
   opening: List<Text> = [
     "home lineup Ann Bea Cy Di Eve",
     "away lineup 4 7 11 23 30",
@@ -1180,7 +1199,7 @@ test "one game meets a hidden change, each warning and a refused rename" with sc
   scenarios.run(main, autostart: false, () => {
     expect ok("new") == ""
     expect ok("apply", "# first quarter\r\n" + lines.map(line => "add {line}\r\n").join(""))
-      == List.filled_by(74, at => "added {at + 1}\n").join("")
+      == added(74)
     expect run_command(
       "game apply",
       input: "insert 5 home foul Cy\n# q1\rinsert 5 home foul Di\r\n",
@@ -1257,7 +1276,7 @@ test "a scrimmage with no clock is recorded, corrected and read" with scenarios 
     """
   scenarios.run(main, autostart: false, () => {
     expect ok("new") == ""
-    expect ok("apply", batch) == List.filled_by(10, at => "added {at + 1}\n").join("")
+    expect ok("apply", batch) == added(10)
     expect run_command("game insert 7 home sub Fay for Ann")
       == failure(1, "refused: Ann would be off the court at event 7 (home foul Ann)")
     expect ok("insert 8 home sub Fay for Cy") == "inserted 11\n"

@@ -84,7 +84,7 @@ test "adding an event and reading the totals each read just the head, however lo
   expect bytes_read() - start > 3 * head_size + log_size
 }
 
-test "ending a period reads just the head too" {
+test "ending a period reads just the head" {
   start_game(["period 10:00"] + List.filled(500, "5:00 home foul a"))
   (head_size, start) = (io.read("game/head").size, bytes_read())
   _ = commit(folder(), [:add(event("end"))])
