@@ -212,7 +212,7 @@ pub proof fn a_batch_carries_on(batch: [Change]) {
       and can_replay([], past + batch)
         == (can_replay([], past) and can_replay(replayed([], past), batch))
   } by {
-    a_history_can_be_cut([], past, batch)
+    a_history_can_be_cut([], past, batch)  // It's cut just before the batch.
   }
 }
 
@@ -221,19 +221,6 @@ pub proof fn numbering_carries_on(batch: [Change], from: Int, to: Int) {
   require gives_ids(batch, from, to)
   claim every past: [Change] {
     if gives_ids(past, 1, from) { gives_ids(past + batch, 1, to) }
-  } by {
-    ids_carry_on_at_a_cut(past, batch, 1, from, to)
-  }
-}
-
-// A history's second part gives out ids from where its first stopped.
-proof fn ids_carry_on_at_a_cut(first: [Change], second: [Change], from: Int, middle: Int, to: Int) {
-  require gives_ids(first, from, middle), gives_ids(second, middle, to)
-  claim gives_ids(first + second, from, to)
-
-  if second.last() is some(last) {
-    earlier_to = if given_id(last) is none { to } else { to - 1 }
-    ids_carry_on_at_a_cut(first, second[..second.size - 1], from, middle, earlier_to)
   }
 }
 

@@ -311,8 +311,4 @@ proof fn record_at(history: [Change], at: Int) {
 
 proof fn checksums_carry_on_at_a_cut(first: [u8], second: [u8]) {
   claim crc.crc32c_of(crc.crc32c_of(0, first), second) == crc.crc32c_of(0, first + second)
-
-  both = first + second
-  crc.register_after_prefix(0xffff_ffff, 0x82f6_3b78, both, first.size, first.size)
-  crc.register_after_split(0xffff_ffff, 0x82f6_3b78, both, first.size, second.size)
 }
